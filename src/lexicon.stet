@@ -1,0 +1,96 @@
+// The words that the editor knows, which are read from lexicon.txt when the program is built.
+import ./grammar { Part, Pattern, Sound }
+
+pub table Theme | title: Str   | topic: Str {
+  hunger        | "Hunger"     | "hunger"
+  sleep         | "Slumber"    | "sleep"
+  hunt          | "Hunting"    | "the hunt"
+  night         | "Nocturnal"  | "the night"
+  water         | "Maritime"   | "water"
+  love          | "Romantic"   | "love"
+  sorrow        | "Blue"       | "sorrow"
+  ruin          | "Demolition" | "ruin"
+  home          | "Domestic"   | "the furniture"
+}
+
+pub data Word { spelling: Text, part: Part, theme: Theme? }
+
+// This goes by spelling, so the vocabulary has to leave out words such as "hour" and "ewe".
+pub fn Word.sound(self) -> Sound {
+  if "aeiou".has(@spelling[0]) { :vowel } else { :consonant }
+}
+
+const source: [u8] = embed "lexicon.txt"
+pub const words: List<Word> = parse(source.utf8() else panic("the vocabulary isn't UTF-8"))
+
+pub fn parse(text: Str) -> List<Word> {
+  var found = List<Word>(), theme: Theme? = none
+  for line in text.lines() {
+    if line.is_blank() or line.starts_with("#") { continue }
+    (kind, some(entries)) = line.cut(':') else {
+      theme = parse_heading(line)
+      continue
+    }
+
+    for entry in entries.words() {
+      for (spelling, part) in forms(kind, entry) { found.push(Word { spelling, part, theme }) }
+    }
+  }
+
+  found
+}
+
+fn parse_heading(line: Str) -> Theme? {
+  if line == "[none]" { return none }
+  Theme.all.first_where(theme => line == "[{theme.name}]") else panic("an unknown theme")
+}
+
+fn forms(kind: Str, entry: Str) -> List<(Text, Part)> {
+  (base, irregular) = entry.cut('/')
+  with_s: Text = if irregular is some(form) { form } else { add_s(base) }
+  if kind == "noun" { return [(base, :noun(:singular)), (with_s, :noun(:plural))] }
+  if Pattern.from_name(kind) is some(pattern) {
+    return [(base, :verb(pattern, :sleep)), (with_s, :verb(pattern, :sleeps))]
+  }
+
+  [(base, uninflected(kind) else panic("an unknown kind of word"))]
+}
+
+fn add_s(base: Str) -> Text {
+  if base == "go" or ["s", "x", "z", "sh", "ch"].any(end => base.ends_with(end)) {
+    return "{base}es"
+  }
+
+  if base.strip_suffix("y") is some(stem) and not "aeiou".has(stem[stem.size - 1]) {
+    return "{stem}ies"
+  }
+
+  "{base}s"
+}
+
+table uninflected(kind: Str) -> Part? {
+  "the"               => :determiner(:the)
+  "a"                 => :determiner(:a)
+  "an"                => :determiner(:an)
+  "each"              => :determiner(:each)
+  "these"             => :determiner(:these)
+  "i"                 => :subject(:i)
+  "she"               => :subject(:she)
+  "they"              => :subject(:they)
+  "object"            => :object
+  "am"                => :verb(:linking, :am)
+  "is"                => :verb(:linking, :sleeps)
+  "are"               => :verb(:linking, :are)
+  "was"               => :verb(:linking, :was)
+  "be"                => :verb(:linking, :be)
+  "intransitive-past" => :verb(:intransitive, :slept)
+  "transitive-past"   => :verb(:transitive, :slept)
+  "modal"             => :modal
+  "preposition"       => :preposition
+  "conjunction"       => :conjunction
+  "cry"               => :cry
+  "adverb"            => :adverb
+  "mass"              => :noun(:mass)
+  "adjective"         => :adjective
+  else                => none
+}
