@@ -1,0 +1,46 @@
+// A reading of a typed line: its words, and what became of each character.
+import ./lexicon { Word }
+import ./marks { Mark, Stroke }
+
+// What a stretch of the line is taken for. A stop is the poet's own punctuation.
+pub type Sense = word(Word) | stop | space | noise
+
+// One step of a plan for reading a line, which takes up the next `size` characters.
+pub data Division { sense: Sense, size: Size }
+
+pub data Piece { sense: Sense, marks: List<Mark> }
+pub data Reading { pieces: List<Piece> }
+
+pub fn mark_up(line: [Char], plan: [Division]) -> Reading {
+  require plan.sum(division => division.size) == line.size
+
+  strokes = marks.strokes(line)
+  var pieces = List<Piece>(), at = 0
+  for division in plan {
+    pieces.push(mark_piece(strokes[at..at + division.size], division.sense))
+    at += division.size
+  }
+
+  Reading { pieces }
+}
+
+fn mark_piece(span: [Stroke], sense: Sense) -> Piece {
+  marked = match sense {
+    :word(word) => marks.spell(span, word.spelling.char_list())
+    :stop | :space => span.map(stroke => Mark { typed: stroke.typed, fate: :kept })
+    :noise => span.map(stroke => stroke.discard())
+  }
+
+  Piece { sense, marks: marked }
+}
+
+// How far the reading is from what was typed.
+pub fn Reading.cost(self) -> Int { @pieces.sum(piece => piece.marks.sum(mark => mark.cost())) }
+
+pub fn Reading.marks(self) -> List<Mark> { @pieces.flat_map(piece => piece.marks) }
+
+pub fn Reading.words(self) -> List<Word> {
+  @pieces.filter_map(piece => if piece.sense is :word(word) { some(word) } else { none })
+}
+
+pub fn Reading.wording(self) -> Text { @words().map(word => word.spelling).join(" ") }

@@ -1,0 +1,179 @@
+// Finds the grammatical poem nearest to a line, by Viterbi's algorithm. It goes through the line
+// once, and keeps the best way to reach each state of the grammar and each letter of each word.
+import ./grammar { Part, Sound, State }
+import ./lexicon { Theme }
+import ./marks { Stroke }
+import ./reading { Division, Reading, Sense }
+
+// Of the cheapest readings, returns one with the fewest words.
+pub fn nearest(line: [Char]) -> Reading { favoring(line, [], 0) }
+
+// Returns the reading that would be cheapest if each word on these themes took `pull` off its cost.
+pub fn favoring(line: [Char], themes: [Theme], pull: Int) -> Reading {
+  require line.size > 0
+
+  var search = Search.new(line.size, themes, pull)
+  for stroke in marks.strokes(line) { search.advance(stroke) }
+
+  reading.mark_up(line, search.best_plan())
+}
+
+// All the states that a poem can reach. The first is the start, and the search uses their
+// positions.
+const states: List<State> = reachable_states()
+
+// Words of one kind, and all the states from which they lead to one target.
+data Route { sources: List<Size>, target: Size, words: List<Size> }
+
+const routes: List<Route> = find_routes()
+
+fn words_by_kind() -> Map<(Part, Sound), List<Size>> {
+  var kinds = Map<(Part, Sound), List<Size>>()
+  for index, word in lexicon.words {
+    kinds.get_or_insert((word.part, word.sound()), []).push(index)
+  }
+
+  kinds
+}
+
+fn after_stop(state: State) -> State? { state.after(:stop, :consonant) }
+
+fn reachable_states() -> List<State> {
+  kinds = words_by_kind().keys()
+  var found: List<State> = [:start], visited = 0
+  while visited < found.size {
+    state = found[visited]
+    for (part, sound) in kinds { found.push_unique(state.after(part, sound) else continue) }
+    if after_stop(state) is some(next) { found.push_unique(next) }
+    visited += 1
+  }
+
+  found
+}
+
+fn position_of(state: State) -> Size { states.find(state) else panic("every state is listed") }
+
+fn find_routes() -> List<Route> {
+  var found = List<Route>()
+  for (part, sound), words in words_by_kind() {
+    var by_target = Map<Size, List<Size>>()
+    for source, state in states {
+      next = state.after(part, sound) else continue
+      by_target.get_or_insert(position_of(next), []).push(source)
+    }
+
+    for target, sources in by_target { found.push(Route { sources, target, words }) }
+  }
+
+  found
+}
+
+// A score that stands for "no way yet". It's far above any real one, even after a word's discount.
+const unreached = 1 << 61
+
+type Move = word(Size) | stop | space | noise
+
+// A partial reading, whose last move began `from` characters into the line, in the state `source`.
+data Trail { score: Int = unreached, from: Size = 0, source: Size = 0 }
+
+data Arrival { trail: Trail = Trail {}, move: Move = :noise }
+
+fn Trail.plus(self, score: Int) -> Trail { Trail { ..self, score: @score + score } }
+
+fn Arrival.offer(edit self, trail: Trail, move: Move) {
+  if trail.score < @trail.score { self = Arrival { trail, move } }
+}
+
+type Search {
+  // A score is the cost times this scale, plus a count of words, which so only breaks ties.
+  scale: Int,
+  word_scores: List<Int>,
+  // For each number of characters read, the best way to be between words in each state.
+  arrivals: List<List<Arrival>>,
+  // For each letter of each word of each route, the best way to have spelled up to and including
+  // it.
+  spelling: List<Trail>,
+}
+
+fn Search.new(line_size: Size, themes: [Theme], pull: Int) -> Search {
+  scale = line_size + 1
+  word_scores = lexicon.words.map(word => {
+    if word.theme is some(theme) and themes.has(theme) { -pull * scale } else { 1 }
+  })
+
+  var start = List.filled(states.size, Arrival {})
+  start[0].trail.score = 0
+  letters = routes.sum(route => route.words.sum(word => lexicon.words[word].spelling.size))
+  Search { scale, word_scores, arrivals: [start], spelling: List.filled(letters, Trail {}) }
+}
+
+// Begins a move from this state, after the characters that have been read so far.
+fn Search.leave(self, source: Size) -> Trail {
+  from = @arrivals.size - 1
+  Trail { score: @arrivals[from][source].trail.score, from, source }
+}
+
+fn Search.advance(edit self, stroke: Stroke) {
+  var next = List.filled(states.size, Arrival {})
+  @advance_between_words(stroke, edit next)
+  @advance_within_words(stroke, edit next)
+  @arrivals.push(next)
+}
+
+fn Search.advance_between_words(self, stroke: Stroke, edit next: List<Arrival>) {
+  for source, state in states {
+    trail = @leave(source)
+    next[source].offer(trail.plus(stroke.excuse.cost * @scale), :noise)
+
+    // A space before the first word divides nothing, so it can't be kept.
+    if stroke.typed == ' ' and state is not :start { next[source].offer(trail, :space) }
+    if stroke.typed is '.' | ',' | ';' | ':' | '!' | '?' and after_stop(state) is some(target) {
+      next[position_of(target)].offer(trail, :stop)
+    }
+  }
+}
+
+fn Search.advance_within_words(edit self, stroke: Stroke, edit next: List<Arrival>) {
+  to_discard = stroke.excuse.cost * @scale
+  to_read = List.filled_by(26, letter => stroke.read_as(Char('a' + u8(letter))).cost() * @scale)
+  var cell = 0
+  for route in routes {
+    source = route.sources.min_by(state => @leave(state).score) else panic("a route has a source")
+    entry = @leave(source)
+    for word in route.words {
+      var before = entry.plus(@word_scores[word])
+      for letter in lexicon.words[word].spelling.bytes {
+        if_read = before.plus(to_read[letter - 'a'])
+        before = @spelling[cell]
+        if_discarded = before.plus(to_discard)
+        @spelling[cell] = if if_read.score < if_discarded.score { if_read } else { if_discarded }
+        cell += 1
+      }
+
+      next[route.target].offer(@spelling[cell - 1], :word(word))
+    }
+  }
+}
+
+// Some final state has always been reached, since any one character can be corrected to "O".
+fn Search.best_plan(self) -> List<Division> {
+  endings = states.filter(state => state.is_final()).map(position_of)
+  var state = endings.min_by(ending => @leave(ending).score) else panic("a poem can end")
+  var plan = List<Division>(), at = @arrivals.size - 1
+  while at > 0 {
+    Arrival { trail, move } = @arrivals[at][state]
+    plan.push(Division { sense: move.sense(), size: at - trail.from })
+    (at, state) = (trail.from, trail.source)
+  }
+
+  plan.reversed()
+}
+
+fn Move.sense(self) -> Sense {
+  match self {
+    :word(index) => :word(lexicon.words[index])
+    :stop => :stop
+    :space => :space
+    :noise => :noise
+  }
+}
