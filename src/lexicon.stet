@@ -20,6 +20,10 @@ pub fn Word.sound(self) -> Sound {
   if "aeiou".has(@spelling[0]) { :vowel } else { :consonant }
 }
 
+pub fn Word.in_print(self) -> Text {
+  if @spelling is "i" | "o" { @spelling.upper_ascii() } else { @spelling }
+}
+
 const source: [u8] = embed "lexicon.txt"
 pub const words: List<Word> = parse(source.utf8() else panic("the vocabulary isn't UTF-8"))
 

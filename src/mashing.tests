@@ -1,4 +1,5 @@
-// Makes up lines for the tests, as a kitten would.
+// Helpers for the tests, which make up lines as a kitten would, and read footnotes as a scholar
+// would.
 import random
 import ./keyboard
 
@@ -14,4 +15,19 @@ pub fn mash(seed: u64, size: Size) -> Text {
   }
 
   line
+}
+
+// Returns the typed text that the first quotation in this line stands for.
+pub fn unquote(line: Str) -> Text {
+  (_, some(opened)) = line.cut_text("‹") else panic("there's no quotation")
+  var typed = "", rest = opened.cut_text("›").0
+  while rest.cut_text("⟨U+") is (plain, some(escape)) {
+    (digits, some(after)) = escape.cut_text("⟩") else panic("an escape isn't closed")
+    code = digits.parse_digits(16) else panic("an escape isn't a number")
+    typed.add(plain)
+    typed.push_char(Char.of(u32(code)) else panic("an escape isn't a character"))
+    rest = after
+  }
+
+  typed + rest
 }

@@ -1,0 +1,160 @@
+// The apparatus: a footnote for each word, which quotes what was typed and defends each change.
+import ./keyboard
+import ./marks { Mark }
+import ./reading { Reading }
+
+pub data Footnote { word: Text, source: Text, defense: Text }
+
+// Puts typed text between ‹ and ›. A character that a terminal would obey or hide is given by its
+// number, and so are the brackets themselves, so that a quotation can be read back in only one way.
+pub fn quote(typed: Str) -> Text {
+  var quoted = "‹"
+  for symbol in typed.chars {
+    if symbol.is_unsafe_to_print() or symbol is '‹' | '›' | '⟨' {
+      quoted.add("⟨U+{Int(symbol).hex(4).upper_ascii()}⟩")
+    } else {
+      quoted.push_char(symbol)
+    }
+  }
+
+  quoted + "›"
+}
+
+// A word with all that follows it, up to the next. The first also has whatever came before it.
+data Passage { word: Text, marks: List<Mark> }
+
+fn passages(reading: Reading) -> List<Passage> {
+  var finished = List<Passage>(), current = Passage { word: "", marks: [] }
+  for piece in reading.pieces {
+    if piece.sense is :word(word) {
+      if not current.word.is_empty() {
+        finished.push(replace(edit current, Passage { word: "", marks: [] }))
+      }
+
+      current.word = word.in_print()
+    }
+
+    current.marks.extend(piece.marks)
+  }
+
+  finished + [current]
+}
+
+fn source_of(marked: [Mark]) -> Text {
+  var source = ""
+  for mark in marked { source.push_char(mark.typed) }
+  source
+}
+
+pub fn annotate(reading: Reading) -> List<Footnote> {
+  var editor = Advocate { mood: reading.cost() }, notes = List<Footnote>()
+  for passage in passages(reading) {
+    defense = editor.defend(passage.marks)
+    notes.push(Footnote { word: passage.word, source: source_of(passage.marks), defense })
+  }
+
+  notes
+}
+
+type Plea = faultless | neighbor | reach | conjecture | foreign | held | paw | breath | stray
+
+// He takes his arguments for each plea in turn, so that a page repeats itself as late as it can.
+type Advocate { mood: Int, times_pleaded: Map<Plea, Int> = Map() }
+
+fn Advocate.argue(edit self, plea: Plea) -> Text {
+  choices = arguments(plea).lines()
+  edit times = @times_pleaded.get_or_insert(plea, 0)
+  times += 1
+  choices[(@mood + times) % choices.size]
+}
+
+fn Advocate.defend(edit self, marked: [Mark]) -> Text {
+  var sentences = List<Text>()
+  for run in marked.chunks_by(mark => mark.fate) {
+    typed = quote(source_of(run))
+    match run[0].fate {
+      :kept => {}
+      :corrected(letter) => for mark in run {
+        argument = @argue(plea_for(keyboard.distance(mark.typed, letter)))
+        sentences.push("For {quote("{mark.typed}")} read {letter}, {argument}")
+      }
+      :discarded(:held) => sentences.push("I omit {typed}, a held key: {@argue(:held)}")
+      :discarded(:paw) => sentences.push("I omit {typed}, {@argue(:paw)}")
+      :discarded(:breath) => sentences.push("I close up a space: {@argue(:breath)}")
+      :discarded(:stray) => sentences.push("I reject {typed}, {@argue(:stray)}")
+    }
+  }
+
+  if sentences.is_empty() { sentences.push(@argue(:faultless)) }
+  if marked.count(mark => mark.typed is 'A'..='Z') > 1 {
+    sentences.push("I have lowered the poet's voice.")
+  }
+
+  sentences.join(" ")
+}
+
+fn plea_for(distance: keyboard.Distance) -> Plea {
+  if distance == keyboard.off_keyboard { return :foreign }
+  match distance {
+    1 => :neighbor
+    2 => :reach
+    else => :conjecture
+  }
+}
+
+// Returns one argument on each line.
+fn arguments(plea: Plea) -> Str {
+  match plea {
+    :faultless => """
+      So in the manuscript.
+      Letter-perfect. Let my critics explain that.
+      Here an editor can only stand aside.
+      Exactly as typed. I had to sit down.
+      """
+    :neighbor => """
+      the very next key.
+      its neighbor, at which the poet was plainly aiming.
+      one key away; the desk is known to slope.
+      next door. Keats needed more help than this.
+      adjacent, and hidden at the time by the tail.
+      a whisker's breadth away.
+      the key beside it. No serious scholar disputes this.
+      """
+    :reach => """
+      two keys off, but the poet was stretching.
+      two keys off: the legs were still short at this date.
+      two keys off, and demanded by the meter.
+      """
+    :conjecture => """
+      some way off, but within a single pounce.
+      a distant key. I stake my reputation on it.
+      far away on the keyboard, though not in spirit.
+      """
+    :foreign => """
+      in my own translation.
+      since I cannot find the original on any keyboard I own.
+      """
+    :held => """
+      the poet was thinking.
+      the poet had sat down.
+      this is emphasis, not spelling.
+      a bird had passed the window.
+      a direction to the singer, no more.
+      """
+    :paw => """
+      which came down with a neighboring key; genius has broad feet.
+      the work of the other toes.
+      caught by the edge of the same paw.
+      pressed in passing by the fur.
+      """
+    :breath => """
+      the poet was only drawing breath.
+      a hind foot was resting on the bar.
+      """
+    :stray => """
+      an interpolation by a later paw.
+      which I attribute to the dog.
+      which the poet would surely have cut in proof.
+      """
+  }
+}

@@ -1,0 +1,39 @@
+import ./mashing { mash, unquote }
+import ./search
+
+fn notes_on(line: Str) -> List<Footnote> { annotate(search.nearest(line.char_list())) }
+
+test "each word's footnote quotes its stretch of the line, and defends it" {
+  notes = notes_on("=THE cst sleepsss.")
+  expect notes.map(note => "{note.word}|{note.source}")
+    == ["the|=THE ", "cat|cst ", "sleeps|sleepsss."]
+  expect notes[0].defense.starts_with("I reject ‹=›, ")
+  expect notes[0].defense.ends_with("I have lowered the poet's voice.")
+  expect notes[1].defense.starts_with("For ‹s› read a, ")
+  expect notes[2].defense.starts_with("I omit ‹ss›, a held key: ")
+}
+
+test "the footnotes rebuild the line, and defend every correction" (seed: u64) {
+  line = mash(seed, 30)
+  found = search.nearest(line.char_list())
+  notes = annotate(found)
+  expect notes.map(note => note.source).join("") == line
+  expect notes.map(note => note.word.lower_ascii()).join(" ") == found.wording()
+
+  defenses = notes.map(note => note.defense).join(" ")
+  var rest: Str = defenses
+  for mark in found.marks() {
+    :corrected(letter) = mark.fate else continue
+    rest = rest.cut_text("For ‹{mark.typed}› read {letter}, ").1 else panic("it isn't defended")
+  }
+}
+
+test "a quotation is safe to print, and reads back exactly" (typed: Text) {
+  expect not quote(typed).char_list().any(symbol => symbol.is_unsafe_to_print())
+  expect unquote(quote(typed)) == typed
+}
+
+test "a quotation can hold what looks like its own brackets" {
+  expect quote("a\t›") == "‹a⟨U+0009⟩⟨U+203A⟩›"
+  expect unquote(quote("‹⟨U+0041⟩›")) == "‹⟨U+0041⟩›"
+}
