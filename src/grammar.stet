@@ -76,6 +76,11 @@ pub fn State.is_final(self) -> Bool {
   }
 }
 
+// Says whether a word here would begin a new sentence, with no conjunction to join it to the last.
+pub fn State.breaks_before(self, part: Part) -> Bool {
+  self is :acted | :complete | :stopped and part is not :adverb | :preposition | :conjunction
+}
+
 // Returns the state after one more word, which begins with this sound, or none if it can't go here.
 pub fn State.after(self, part: Part, sound: Sound) -> State? {
   match (self, part) {
@@ -93,6 +98,8 @@ pub fn State.after(self, part: Part, sound: Sound) -> State? {
     (:acted | :complete | :stopped, _) => Phrase { role: :subject }.after(part, sound)
   }
 }
+
+pub fn State.after_stop(self) -> State? { @after(:stop, :consonant) }
 
 fn after_subject(subject: Subject, part: Part) -> State? {
   if part is :modal and subject is not :may { return :wants_verb(:may) }

@@ -36,15 +36,13 @@ fn words_by_kind() -> Map<(Part, Sound), List<Size>> {
   kinds
 }
 
-fn after_stop(state: State) -> State? { state.after(:stop, :consonant) }
-
 fn reachable_states() -> List<State> {
   kinds = words_by_kind().keys()
   var found: List<State> = [:start], visited = 0
   while visited < found.size {
     state = found[visited]
     for (part, sound) in kinds { found.push_unique(state.after(part, sound) else continue) }
-    if after_stop(state) is some(next) { found.push_unique(next) }
+    if state.after_stop() is some(next) { found.push_unique(next) }
     visited += 1
   }
 
@@ -127,7 +125,7 @@ fn Search.advance_between_words(self, stroke: Stroke, edit next: List<Arrival>) 
 
     // A space before the first word divides nothing, so it can't be kept.
     if stroke.typed == ' ' and state is not :start { next[source].offer(trail, :space) }
-    if stroke.typed is '.' | ',' | ';' | ':' | '!' | '?' and after_stop(state) is some(target) {
+    if stroke.typed is '.' | ',' | ';' | ':' | '!' | '?' and state.after_stop() is some(target) {
       next[position_of(target)].offer(trail, :stop)
     }
   }
