@@ -119,6 +119,16 @@ fn arguments(plea: Plea) -> Str {
       adjacent, and hidden at the time by the tail.
       a whisker's breadth away.
       the key beside it. No serious scholar disputes this.
+      which it touches. The sense requires it.
+      one key over, a common slip among writers with four feet.
+      the next key along; the poet was facing the other way.
+      a near miss, of the kind that Homer made daily.
+      its neighbor. Professor Dachshund disagrees, which settles it.
+      adjacent, and at this paw size much the same thing.
+      the next key, which had a crumb on it.
+      one key off; I was present, and saw the intention.
+      close enough to have been warmed by the same toe.
+      a neighbor, and so much more beautiful.
       """
     :reach => """
       two keys off, but the poet was stretching.

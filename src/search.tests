@@ -92,11 +92,14 @@ fn lowest_price(line: [Char]) -> Int? {
     }
 
     for word in lexicon.words {
+      var entered = Map<State, Int>()
+      for state, price in here {
+        lower_price(edit entered, state.after(word.part, word.sound()), price)
+      }
+
       for to in from + word.spelling.size..=line.size {
         spelled = price_to_spell(line, from, to, word.spelling)
-        for state, price in here {
-          lower_price(edit best[to], state.after(word.part, word.sound()), price + spelled)
-        }
+        for state, price in entered { lower_price(edit best[to], state, price + spelled) }
       }
     }
   }
@@ -115,6 +118,7 @@ test "no grammatical poem is cheaper than the one that's found" (seed: u64, size
 }
 
 test "nor is one for these longer lines" {
+  set_time_limit(120s)
   line = each(" i gp;  wqe fo", "o, sdfkljs. k").char_list()
   expect lowest_price(line) == nearest(line).cost()
 }

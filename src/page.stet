@@ -1,0 +1,52 @@
+// A poem as it's published. It holds finished text, so it doesn't depend on today's vocabulary.
+import unicode/wrapping
+import ./footnotes { Footnote }
+import ./reading { Reading }
+import ./verse
+
+pub data Tally { kept: Size, corrected: Size, discarded: Size, cost: Int }
+
+pub data Page { title: Text, verse: List<Text>, footnotes: List<Footnote>, tally: Tally }
+
+pub fn Page.new(reading: Reading) -> Page {
+  marked = reading.marks()
+  Page {
+    title: verse.title(reading),
+    verse: verse.lines(reading),
+    footnotes: footnotes.annotate(reading),
+    tally: Tally {
+      kept: marked.count(mark => mark.fate is :kept),
+      corrected: marked.count(mark => mark.fate is :corrected(_)),
+      discarded: marked.count(mark => mark.fate is :discarded(_)),
+      cost: reading.cost(),
+    },
+  }
+}
+
+pub fn Page.lines(self, number: Int) -> List<Text> {
+  var lines: List<Text> = ["No. {number}. {@title}", ""]
+  for line in @verse { lines.push("    {line}") }
+
+  lines.push("")
+  for at, note in @footnotes {
+    // This line is never wrapped, since that would lose the quotation's spaces.
+    lines.push("{"{at + 1}".pad_start(2)}. {note.word}] {footnotes.quote(note.source)}")
+    lines += paragraph(note.defense, indent: "    ")
+  }
+
+  lines.push("")
+  lines.push(@tally.sentence())
+  lines
+}
+
+fn Tally.sentence(self) -> Text {
+  typed = (@kept + @corrected + @discarded).with_noun("character", "characters")
+  "{typed}: {@kept} kept, {@corrected} corrected, {@discarded} discarded. Liberties taken: {@cost}."
+}
+
+const columns = 78
+
+pub fn paragraph(text: Str, indent: Str = "") -> List<Text> {
+  rows = wrapping.at_spaces(text, F64(columns - indent.size), word => F64(word.char_count()))
+  rows.map(row => "{indent}{row}")
+}
