@@ -1,5 +1,7 @@
 // These tests run the real main on a simulated machine.
-import server/scenarios { CommandResult, run_command }
+import server/scenarios {
+  CommandResult, check_all_or_nothing, check_concurrent, read_file, run_command, write_file,
+}
 
 fn with_tool(scene: fn()) { scenarios.run(main, autostart: false, scene) }
 
@@ -37,5 +39,35 @@ test "a blank line isn't a poem, and nor is one that isn't text" with scenarios 
     expect session("\n  \n") == ""
     expect session([0xff, '\n']).contains("isn't UTF-8")
     expect session("milk").starts_with("No. 1. Ode to Milk\n")
+  })
+}
+
+test "the works accumulate from one session to the next, in the file that's named" with scenarios {
+  with_tool(() => {
+    _ = session("milk\n")
+    expect session("ham\n").starts_with("No. 2. ")
+    expect run_command("toddler.json", input: "jam\n").stdout.starts_with("No. 1. ")
+  })
+}
+
+test "a damaged collection is reported, and left as it is" with scenarios {
+  with_tool(() => {
+    damaged = each("", "my shopping list", `{"name":"another program's"}`)
+    write_file("collected-works.json", damaged)
+    outcome = run_command("", input: "milk\n")
+    expect outcome.exit_code == 1 and outcome.stdout == ""
+    expect outcome.stderr.starts_with("kitten: the collection can't be read: ")
+    expect read_file("collected-works.json") == damaged
+  })
+}
+
+test "two kittens at once are published one after the other" with scenarios {
+  with_tool(() => check_concurrent("", "", first_input: "milk\n", second_input: "ham\n"))
+}
+
+test "whatever fails, a poem is published whole or not at all" with scenarios {
+  with_tool(() => {
+    _ = session("milk\n")
+    check_all_or_nothing("", input: "ham\n")
   })
 }

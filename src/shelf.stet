@@ -1,0 +1,26 @@
+// Keeps the collection in a file, which several sessions may share.
+import io
+import json
+import ./collection { Collection }
+
+pub fn load(path: Path) -> Collection {
+  saved = io.read(path) catch io.Error { reason: :missing, .. } { return Collection() }
+  json.decode_saved<Collection>(saved)
+}
+
+// Applies a change to the latest collection, and returns its announcement once that has been saved.
+pub fn change(path: Path, apply: readonly fn(edit Collection) -> List<Text>) -> List<Text> {
+  var announcement = List<Text>()
+  io.update(path, contents => {
+    var works = if contents is some(saved) {
+      json.decode_saved<Collection>(saved)
+    } else {
+      Collection()
+    }
+
+    announcement = apply(edit works)
+    json.encode(works).into_bytes()
+  })
+
+  announcement
+}
