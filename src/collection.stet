@@ -9,3 +9,8 @@ pub Collection is Json { is_saved = true }
 pub fn Collection.new() -> Collection { Collection {} }
 
 pub fn Collection.publish(edit self, take page: Page) { @pages.push(page) }
+
+// Poems are numbered from 1.
+pub fn Collection.page(self, number: Int) -> read Page? {
+  if number < 1 { none } else { @pages.get(number - 1) }
+}

@@ -5,25 +5,43 @@ import cli
 import io
 import json
 import ./editor
+import ./request
 import ./shelf
 
-// Publishes each line that's typed as a poem.
+// Publishes each line that's typed as a poem. Type /help for the other commands.
 data Options {
   file: cli.File?,  // where the works are kept (default: collected-works.json)
 }
 
 Options is cli.Cli { file as "FILE" }
 
-fn answer(path: Path, typed: [u8]) -> List<Text> {
-  line = typed.utf8() else return ["That line isn't UTF-8, and even I cannot read it."]
-  if line.is_blank() { return [] }
-  shelf.change(path, (edit works) => editor.publish(edit works, line))
+fn say(lines: [Text]) {
+  for line in lines { Console.print(line) }
+  Console.print("")
 }
 
 fn converse(path: Path) {
-  io.each_stdin_line(typed => {
-    for line in answer(path, typed) { Console.print(line) }
-  })
+  // A damaged collection is reported now, before a poem can be wasted on it.
+  _ = shelf.load(path)
+  if Terminal.is_terminal(:input) { say(["THE KITTEN'S COLLECTED WORKS", "", request.help]) }
+
+  var input = io.stdin()
+  while input.read_line() is some(typed) {
+    line = typed.utf8() else {
+      say(["That line isn't UTF-8, and even I cannot read it."])
+      continue
+    }
+
+    match request.parse(line) {
+      :nothing => {}
+      :quit => return
+      :help => say([request.help])
+      :publish => say(shelf.change(path, (edit works) => editor.publish(edit works, line)))
+      :contents => say(editor.contents(shelf.load(path)))
+      :read(number) => say(editor.read(shelf.load(path), number))
+      :original(number) => say(editor.original(shelf.load(path), number))
+    }
+  }
 }
 
 fn main() -> u8 {

@@ -1,6 +1,8 @@
 // These tests run the real main on a simulated machine.
+import ./mashing { mash, unquote }
 import server/scenarios {
-  CommandResult, check_all_or_nothing, check_concurrent, read_file, run_command, write_file,
+  becomes_true, start_command, CommandResult, check_all_or_nothing, check_concurrent, read_file,
+  run_command, write_file,
 }
 
 fn with_tool(scene: fn()) { scenarios.run(main, autostart: false, scene) }
@@ -69,5 +71,41 @@ test "whatever fails, a poem is published whole or not at all" with scenarios {
   with_tool(() => {
     _ = session("milk\n")
     check_all_or_nothing("", input: "ham\n")
+  })
+}
+
+test "a published poem can be listed, read again and rebuilt" with scenarios {
+  with_tool(() => {
+    expect session("/works") == "Nothing has been published. The world waits.\n\n"
+    first = session(" mmilk\t\n")
+    expect session("/works\n/quit\nham\n") == "The Collected Works\n\n  1. Lines on Milk\n\n"
+    expect session("/read 1") == first
+    expect session("/original 1") == "‹ mmilk⟨U+0009⟩›\n\n"
+    for number in [0, 2, Int.min_value()] {
+      expect session("/read {number}") == "There is no No. {number} in the canon.\n\n"
+    }
+  })
+}
+
+test "a reader can rebuild the line from the printed page alone" (seed: u64, anything: Text)
+    with scenarios {
+  line = "{mash(seed, 12)}{anything.replace("\n", "")}x{mash(seed +% 1, 12)}"
+  with_tool(() => {
+    printed = session(line)
+    headings = printed.lines().filter(row => not row.starts_with("    ") and row.contains("] ‹"))
+    expect headings.map(row => unquote(row)).join("") == line
+  })
+}
+
+test "at a terminal, he introduces himself and answers each line as it comes" with scenarios {
+  with_tool(() => {
+    process = start_command("", has_terminal: true)
+    expect becomes_true(1s, () => process.stdout().contains("/quit"))
+    process.type_text("milk\r")
+    expect becomes_true(1s, () => process.stdout().contains("Ode to Milk"))
+
+    // What has been shown has been saved.
+    process.signal(:kill)
+    expect session("/original 1") == "‹milk›\n\n"
   })
 }

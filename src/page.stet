@@ -23,6 +23,9 @@ pub fn Page.new(reading: Reading) -> Page {
   }
 }
 
+// The footnotes are the only record of what was typed.
+pub fn Page.original(self) -> Text { @footnotes.map(note => note.source).join("") }
+
 pub fn Page.lines(self, number: Int) -> List<Text> {
   var lines: List<Text> = ["No. {number}. {@title}", ""]
   for line in @verse { lines.push("    {line}") }
