@@ -38,6 +38,7 @@ fn converse(path: Path) {
       :help => say([request.help])
       :publish => say(shelf.change(path, (edit works) => editor.publish(edit works, line)))
       :contents => say(editor.contents(shelf.load(path)))
+      :career => say(editor.essay(shelf.load(path)))
       :read(number) => say(editor.read(shelf.load(path), number))
       :original(number) => say(editor.original(shelf.load(path), number))
     }

@@ -78,7 +78,8 @@ test "a published poem can be listed, read again and rebuilt" with scenarios {
   with_tool(() => {
     expect session("/works") == "Nothing has been published. The world waits.\n\n"
     first = session(" mmilk\t\n")
-    expect session("/works\n/quit\nham\n") == "The Collected Works\n\n  1. Lines on Milk\n\n"
+    expect session("/works\n/quit\nham\n")
+      == "The Collected Works\n\nJuvenilia\n  1. Lines on Milk\n\n"
     expect session("/read 1") == first
     expect session("/original 1") == "‹ mmilk⟨U+0009⟩›\n\n"
     for number in [0, 2, Int.min_value()] {
@@ -107,5 +108,14 @@ test "at a terminal, he introduces himself and answers each line as it comes" wi
     // What has been shown has been saved.
     process.signal(:kill)
     expect session("/original 1") == "‹milk›\n\n"
+  })
+}
+
+test "he announces a period, and argues for it" with scenarios {
+  with_tool(() => {
+    expect session("milk\nham\n/career").contains("I have no theory yet.")
+    expect session("a vase").contains("No. 1 opened the Classical Hunger Period.")
+    expect session("/career").contains("great subject is hunger, found in 2 of the 3 poems")
+    expect session("/works").contains("From the Classical Hunger Period\n  1. Ode to Milk\n")
   })
 }

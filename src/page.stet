@@ -1,12 +1,34 @@
 // A poem as it's published. It holds finished text, so it doesn't depend on today's vocabulary.
 import unicode/wrapping
 import ./footnotes { Footnote }
+import ./lexicon { Theme }
+import ./marks { Mark }
 import ./reading { Reading }
 import ./verse
 
 pub data Tally { kept: Size, corrected: Size, discarded: Size, cost: Int }
 
-pub data Page { title: Text, verse: List<Text>, footnotes: List<Footnote>, tally: Tally }
+// A word of the poem that belongs to a theme.
+pub data Motif { word: Text, theme: Theme }
+
+// How the line was typed.
+pub table Manner | title: Str {
+  declamatory    | "Declamatory"
+  classical      | "Classical"
+  mathematical   | "Mathematical"
+  sustained      | "Sustained"
+  broad          | "Broad-Pawed"
+  experimental   | "Experimental"
+}
+
+pub data Page {
+  title: Text,
+  verse: List<Text>,
+  footnotes: List<Footnote>,
+  tally: Tally,
+  motifs: List<Motif>,
+  manner: Manner,
+}
 
 pub fn Page.new(reading: Reading) -> Page {
   marked = reading.marks()
@@ -20,8 +42,22 @@ pub fn Page.new(reading: Reading) -> Page {
       discarded: marked.count(mark => mark.fate is :discarded(_)),
       cost: reading.cost(),
     },
+    motifs: reading.words()
+      .filter_map(word => word.theme.map(theme => Motif { word: word.spelling, theme })),
+    manner: manner_of(marked),
   }
 }
+
+fn manner_of(marked: [Mark]) -> Manner {
+  if marked.count(mark => mark.typed is 'A'..='Z') > marked.size / 2 { return :declamatory }
+  if marked.count(mark => mark.fate is :kept) > marked.size * 3 / 4 { return :classical }
+  if marked.count(mark => mark.typed.is_digit()) > marked.size / 4 { return :mathematical }
+  if marked.count(mark => mark.fate is :discarded(:held)) > marked.size / 3 { return :sustained }
+  if marked.count(mark => mark.fate is :discarded(:paw)) > marked.size / 5 { return :broad }
+  :experimental
+}
+
+pub fn Page.treats(self, theme: Theme) -> Bool { @motifs.any(motif => motif.theme == theme) }
 
 // The footnotes are the only record of what was typed.
 pub fn Page.original(self) -> Text { @footnotes.map(note => note.source).join("") }

@@ -6,6 +6,7 @@ pub type Request =
   | help
   | quit
   | contents
+  | career
   | read(number: Int)
   | original(number: Int)
 
@@ -14,6 +15,7 @@ pub const help = """
     /works        the table of contents
     /read N       poem N, with its footnotes
     /original N   the line behind poem N, rebuilt from its footnotes
+    /career       my theory of the poet's themes and periods
     /help         this list
     /quit         leave, as Ctrl-D does
   """
@@ -25,9 +27,10 @@ pub fn parse(line: Str) -> Request {
   match words {
     ["/quit"] => :quit
     ["/works"] => :contents
+    ["/career"] => :career
     ["/read", number] => :read(number.to_int() else return :help)
     ["/original", number] => :original(number.to_int() else return :help)
-    ["/help" | "/quit" | "/works" | "/read" | "/original", ..] => :help
+    ["/help" | "/quit" | "/works" | "/career" | "/read" | "/original", ..] => :help
     else => :publish
   }
 }
