@@ -7,7 +7,6 @@ const sample_size = 3
 const poems_to_convince = 2
 
 const min_period_size = 4
-const max_favorites = 3
 const max_cited_words = 4
 
 fn poems_on(pages: [Page], theme: Theme) -> Int { pages.count(poem => poem.treats(theme)) }
@@ -16,7 +15,7 @@ fn poems_on(pages: [Page], theme: Theme) -> Int { pages.count(poem => poem.treat
 pub fn favorites(pages: [Page]) -> List<Theme> {
   if pages.size < sample_size { return [] }
   recurring = Theme.all.filter(theme => poems_on(pages, theme) >= poems_to_convince)
-  recurring.sorted_by(theme => -poems_on(pages, theme)).first_items(max_favorites)
+  recurring.sorted_by(theme => -poems_on(pages, theme))
 }
 
 // A period begins with the poem at index `start`, and lasts until the next period begins.
@@ -53,7 +52,7 @@ pub fn argument(pages: [Page]) -> List<Text> {
 
   leads = ["The poet's great subject is", "Beneath that lies", "Nor may we neglect"]
   var points = List<Text>()
-  for rank, theme in themes {
+  for rank, theme in themes.first_items(leads.size) {
     share = "{poems_on(pages, theme)} of the {pages.size} poems"
     points.push(
       "{leads[rank]} {theme.topic}, found in {share} ({cite(pages, theme)}). {insight(theme)}"

@@ -5,6 +5,7 @@ fn pages_on(subjects: [List<Theme>]) -> List<Page> {
     title: "",
     verse: [],
     footnotes: [],
+    confession: none,
     tally: Tally { kept: 0, corrected: 0, discarded: 0, cost: 0 },
     motifs: themes.map(theme => Motif { word: theme.name, theme }),
     manner: :broad,

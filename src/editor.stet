@@ -2,11 +2,17 @@
 import ./career
 import ./collection { Collection }
 import ./footnotes
+import ./lexicon { Theme }
 import ./page { Page, paragraph }
-import ./search
+import ./theory
+
+fn edit_poem(manuscript: Str, themes: [Theme]) -> Page {
+  verdict = theory.judge(manuscript.char_list(), themes)
+  Page(verdict.chosen, verdict.confession(themes))
+}
 
 pub fn publish(edit works: Collection, manuscript: Str) -> List<Text> {
-  poem = Page(search.nearest(manuscript.char_list()))
+  poem = edit_poem(manuscript, theory.expected_themes(works.pages))
   known_periods = career.periods(works.pages).size
   works.publish(poem)
 

@@ -18,7 +18,7 @@ test "the footnotes rebuild the line, and defend every correction" (seed: u64) {
   found = search.nearest(line.char_list())
   notes = annotate(found)
   expect notes.map(note => note.source).join("") == line
-  expect notes.map(note => note.word.lower_ascii()).join(" ") == found.wording()
+  expect notes.map(note => note.word).join(" ") == found.wording()
 
   defenses = notes.map(note => note.defense).join(" ")
   var rest: Str = defenses

@@ -119,3 +119,13 @@ test "he announces a period, and argues for it" with scenarios {
     expect session("/works").contains("From the Classical Hunger Period\n  1. Ode to Milk\n")
   })
 }
+
+test "the same line is read differently once he has a theory, until he tires of it" with scenarios {
+  with_tool(() => {
+    expect session("asdfghjkl;").contains("A¹ deft² hill;³")
+    _ = session("mice\nmoths")
+    expect session("asdfghjkl;").contains("reads \"a deft hill\"")
+    _ = session("o\no")
+    expect session("asdfghjkl;").contains("A¹ deft² hill;³")
+  })
+}

@@ -25,17 +25,19 @@ pub data Page {
   title: Text,
   verse: List<Text>,
   footnotes: List<Footnote>,
+  confession: Text?,
   tally: Tally,
   motifs: List<Motif>,
   manner: Manner,
 }
 
-pub fn Page.new(reading: Reading) -> Page {
+pub fn Page.new(reading: Reading, confession: Text?) -> Page {
   marked = reading.marks()
   Page {
     title: verse.title(reading),
     verse: verse.lines(reading),
     footnotes: footnotes.annotate(reading),
+    confession,
     tally: Tally {
       kept: marked.count(mark => mark.fate is :kept),
       corrected: marked.count(mark => mark.fate is :corrected(_)),
@@ -71,6 +73,11 @@ pub fn Page.lines(self, number: Int) -> List<Text> {
     // This line is never wrapped, since that would lose the quotation's spaces.
     lines.push("{"{at + 1}".pad_start(2)}. {note.word}] {footnotes.quote(note.source)}")
     lines += paragraph(note.defense, indent: "    ")
+  }
+
+  if @confession is some(text) {
+    lines.push("")
+    lines += paragraph(text)
   }
 
   lines.push("")

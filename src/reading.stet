@@ -43,4 +43,4 @@ pub fn Reading.words(self) -> List<Word> {
   @pieces.filter_map(piece => if piece.sense is :word(word) { some(word) } else { none })
 }
 
-pub fn Reading.wording(self) -> Text { @words().map(word => word.spelling).join(" ") }
+pub fn Reading.wording(self) -> Text { @words().map(word => word.in_print()).join(" ") }

@@ -7,12 +7,12 @@ test "nonsense becomes poetry" {
   expect read("asdfghjkl;") == "a deft hill"
   expect read("sdfkljsdflkjweroiu") == "a kiss flows too"
   expect read("thecsaaaaatslwepsd") == "the cat sleeps"
-  expect read("🐈") == "o"
+  expect read("🐈") == "O"
 }
 
 test "a faultless line is left alone" {
   reading = nearest("The cat sleeps on the mat; I weep.".char_list())
-  expect reading.wording() == "the cat sleeps on the mat i weep"
+  expect reading.wording() == "the cat sleeps on the mat I weep"
   expect reading.marks().all(mark => mark.fate is :kept)
 }
 

@@ -1,0 +1,75 @@
+// How the editor's theories bend a reading, and how far they may.
+import ./career
+import ./lexicon { Theme }
+import ./page { Page }
+import ./reading { Reading }
+import ./search
+
+// A theory breeds its own evidence, so the first period would last forever if he didn't tire of it
+// after this many poems, and rest its theme for this many periods.
+const poems_until_bored = 6
+const periods_of_rest = 4
+
+// He looks for the theme of the present period, and for the favorite that he thinks will be next.
+pub fn expected_themes(pages: [Page]) -> List<Theme> {
+  periods = career.periods(pages)
+  var themes = List<Theme>()
+  if periods.last() is some(present) and pages.size < present.start + poems_until_bored {
+    themes.push(present.theme)
+  }
+
+  resting = periods.last_items(periods_of_rest).map(period => period.theme)
+  if career.favorites(pages).first_where(theme => not resting.has(theme)) is some(favorite) {
+    themes.push(favorite)
+  }
+
+  themes
+}
+
+// This is the cost of two slips to a neighboring key.
+const max_bend = 6
+
+// The clearer the line, the less he may add to its cost.
+fn allowance(nearest_cost: Int) -> Int { min(nearest_cost / 4, max_bend) }
+
+pub data Verdict { chosen: Reading, nearest: Reading }
+
+pub fn judge(line: [Char], themes: [Theme]) -> Verdict {
+  require line.size > 0
+
+  nearest = search.nearest(line)
+  if themes.is_empty() { return Verdict { chosen: nearest, nearest } }
+
+  // A pull acts on every favored word, so it can overshoot. Then he tries a weaker one.
+  limit = allowance(nearest.cost())
+  var pulls: List<Int> = [limit, limit / 2, limit / 4, 0]
+  pulls.dedup()
+  for pull in pulls {
+    bent = search.favoring(line, themes, pull)
+    if evidence(bent, themes).size <= evidence(nearest, themes).size { break }
+    if bent.cost() <= nearest.cost() + limit { return Verdict { chosen: bent, nearest } }
+  }
+
+  Verdict { chosen: nearest, nearest }
+}
+
+// Returns the theme of each word that bears his theory out.
+fn evidence(reading: Reading, themes: [Theme]) -> List<Theme> {
+  reading.words().filter_map(word => word.theme).filter(theme => themes.has(theme))
+}
+
+// He owns up whenever a theory has changed the words.
+pub fn Verdict.confession(self, themes: [Theme]) -> Text? {
+  if @chosen.wording() == @nearest.wording() { return none }
+  borne_out = evidence(@chosen, themes)
+  topics = themes.filter(theme => borne_out.has(theme)).map(theme => theme.topic).join(" and ")
+  bend = @chosen.cost() - @nearest.cost()
+  price = if bend == 0 {
+    "no more liberties"
+  } else {
+    bend.with_noun("more liberty", "more liberties")
+  }
+
+  rival = "Professor Dachshund, who merely counts keys, reads \"{@nearest.wording()}\"."
+  "{rival} He forgets the poet's preoccupation with {topics}. I take {price} than he does."
+}
