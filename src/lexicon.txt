@@ -22,7 +22,7 @@ preposition: in on of at by to for with near under over upon like from into amid
 conjunction: and but or yet so as if while till when lest
 cry: o oh ah lo alas hark yes hush hmm pooh ugh
 adverb: now here there too again away still often well ever once soon alone today anew aloud
-adverb: softly slowly idly oddly coolly wildly up down off out far less more first last afar
+adverb: softly slowly idly oddly coolly wildly far less more first last afar
 noun: cat kitten paw tail fur ear eye lip jaw leg toe nose hip limb chin knee whisker poet poem ode
 noun: lad lass dad mum kid man/men king queen fool duke nun judge sage elf/elves god soul self/selves
 noun: tree hill field fern reed weed seed leaf/leaves rose lily poppy tulip log hedge road yard farm
@@ -98,7 +98,7 @@ transitive-past: loved wed met
 [sorrow]
 noun: tear sigh sob grave dirge vet pill loss flea wound regret urn flaw
 mass: woe grief dread fear pain pity sorrow doom ash despair guilt ennui
-adjective: sad ill lost lone glum grim sore poor bleak drab frail sulky forlorn weak tragic
+adjective: sad lost lone glum grim sore poor bleak drab frail sulky forlorn weak tragic
 intransitive: weep sigh sob cry wail sulk mope pout pine ache fade die ail fret grieve suffer
 transitive: miss mourn rue fear dread pity lose regret
 intransitive-past: wept died faded
