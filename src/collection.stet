@@ -1,16 +1,48 @@
-// The published works. This is all that's saved.
+// The published works, in all their editions. This is all that's saved.
 import json { Json }
 import ./page { Page }
 
-pub type Collection { pub readonly pages: List<Page> = [] }
+// A page, and the edition that it first appeared in.
+data Printing { edition: Int, page: Page }
+
+// One manuscript's printings, oldest first.
+data Work { printings: List<Printing> } where printings.size > 0
+
+pub type Collection { pub readonly edition: Int, works: List<Work> }
 
 pub Collection is Json { is_saved = true }
 
-pub fn Collection.new() -> Collection { Collection {} }
+pub fn Collection.new() -> Collection { Collection { edition: 1, works: [] } }
 
-pub fn Collection.publish(edit self, take page: Page) { @pages.push(page) }
+// Returns a poem as it stands in an edition. Poems and editions are both numbered from 1.
+pub fn Collection.page(self, number: Int, edition: Int) -> Page? {
+  if number < 1 or number > @works.size or edition > @edition { return none }
+  @works[number - 1].page(edition)
+}
 
-// Poems are numbered from 1.
-pub fn Collection.page(self, number: Int) -> read Page? {
-  if number < 1 { none } else { @pages.get(number - 1) }
+fn Work.page(self, edition: Int) -> Page? {
+  @printings.last_where(printing => printing.edition <= edition)?.page
+}
+
+fn Work.latest(self) -> read Page { @printings[@printings.size - 1].page }
+
+// Returns the present edition.
+pub fn Collection.pages(self) -> List<Page> { @works.map(work => copy work.latest()) }
+
+// Adds a poem to the present edition.
+pub fn Collection.publish(edit self, take page: Page) {
+  @works.push(Work { printings: [Printing { edition: @edition, page }] })
+}
+
+// Issues a new edition, which has these pages for the same manuscripts.
+pub fn Collection.reissue(edit self, pages: [Page]) {
+  require pages.size == @works.size
+  require every at, poem in pages { poem.original() == @works[at].latest().original() }
+
+  @edition += 1
+  for at, page in pages {
+    if page != @works[at].latest() {
+      @works[at].printings.push(Printing { edition: @edition, page })
+    }
+  }
 }

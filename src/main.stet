@@ -39,7 +39,8 @@ fn converse(path: Path) {
       :publish => say(shelf.change(path, (edit works) => editor.publish(edit works, line)))
       :contents => say(editor.contents(shelf.load(path)))
       :career => say(editor.essay(shelf.load(path)))
-      :read(number) => say(editor.read(shelf.load(path), number))
+      :revise => say(shelf.change(path, editor.revise))
+      :read(number, edition) => say(editor.read(shelf.load(path), number, edition))
       :original(number) => say(editor.original(shelf.load(path), number))
     }
   }

@@ -79,11 +79,11 @@ test "a published poem can be listed, read again and rebuilt" with scenarios {
     expect session("/works") == "Nothing has been published. The world waits.\n\n"
     first = session(" mmilk\t\n")
     expect session("/works\n/quit\nham\n")
-      == "The Collected Works\n\nJuvenilia\n  1. Lines on Milk\n\n"
+      == "The Collected Works, edition 1\n\nJuvenilia\n  1. Lines on Milk\n\n"
     expect session("/read 1") == first
     expect session("/original 1") == "‹ mmilk⟨U+0009⟩›\n\n"
     for number in [0, 2, Int.min_value()] {
-      expect session("/read {number}") == "There is no No. {number} in the canon.\n\n"
+      expect session("/read {number}") == "There is no No. {number} in edition 1.\n\n"
     }
   })
 }
@@ -127,5 +127,30 @@ test "the same line is read differently once he has a theory, until he tires of 
     expect session("asdfghjkl;").contains("reads \"a deft hill\"")
     _ = session("o\no")
     expect session("asdfghjkl;").contains("A¹ deft² hill;³")
+  })
+}
+
+test "a poem changes only in a new edition, and the old one can still be read" with scenarios {
+  with_tool(() => {
+    first = session("asdfghjkl;")
+    expect session("/revise") == "I stand by every word of edition 1.\n\n"
+    _ = session("mice\nmoths")
+    expect session("/read 1") == first
+
+    expect session("/revise").starts_with("Edition 2, ")
+    expect session("/read 1") != first and session("/read 1 1") == first
+    expect session("/original 1") == "‹asdfghjkl;›\n\n"
+
+    _ = session("milk")
+    expect session("/read 4 1") == "There is no No. 4 in edition 1.\n\n"
+    expect session("/read 1 3") == "There is no No. 1 in edition 3.\n\n"
+  })
+}
+
+test "a poem that arrives during a revision isn't lost" with scenarios {
+  set_time_limit(120s)
+  with_tool(() => {
+    _ = session("asdfghjkl;\nmice\nmoths")
+    check_concurrent("", "", first_input: "/revise\n", second_input: "ham\n")
   })
 }

@@ -7,15 +7,18 @@ pub type Request =
   | quit
   | contents
   | career
-  | read(number: Int)
+  | revise
+  | read(number: Int, edition: Int?)
   | original(number: Int)
 
 pub const help = """
   Type a line, or have one typed for you, and I shall recover the poem in it.
     /works        the table of contents
     /read N       poem N, with its footnotes
+    /read N E     the same, as it stood in edition E
     /original N   the line behind poem N, rebuilt from its footnotes
     /career       my theory of the poet's themes and periods
+    /revise       a new edition, in the light of that theory
     /help         this list
     /quit         leave, as Ctrl-D does
   """
@@ -28,14 +31,18 @@ pub fn parse(line: Str) -> Request {
     ["/quit"] => :quit
     ["/works"] => :contents
     ["/career"] => :career
-    ["/read", number] => :read(number.to_int() else return :help)
+    ["/revise"] => :revise
+    ["/read", number] => :read(number.to_int() else return :help, none)
+    ["/read", number, edition] =>
+      :read(number.to_int() else return :help, some(edition.to_int() else return :help))
     ["/original", number] => :original(number.to_int() else return :help)
-    ["/help" | "/quit" | "/works" | "/career" | "/read" | "/original", ..] => :help
+    ["/help" | "/quit" | "/works" | "/career" | "/revise" | "/read" | "/original", ..] => :help
     else => :publish
   }
 }
 
-expect parse(" /read  3 ") == :read(3)
+expect parse(" /read  3 ") == :read(3, none)
+expect parse("/read 3 1") == :read(3, 1)
 expect parse(" \t") == :nothing
 
 test "a command with the wrong arguments gets help, and isn't published" {

@@ -26,6 +26,20 @@ pub fn expected_themes(pages: [Page]) -> List<Theme> {
   themes
 }
 
+// For a new edition, he looks in each poem for its own period's theme and the poet's great subject.
+pub fn in_hindsight(pages: [Page]) -> List<List<Theme>> {
+  periods = career.periods(pages)
+  favorites = career.favorites(pages)
+  List.filled_by(pages.size, at => {
+    var themes = copy favorites.first_items(1)
+    if periods.last_where(period => period.start <= at) is some(own) {
+      themes.push_unique(own.theme)
+    }
+
+    themes
+  })
+}
+
 // This is the cost of two slips to a neighboring key.
 const max_bend = 6
 
