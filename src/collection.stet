@@ -9,6 +9,18 @@ data Printing { edition: Int, page: Page }
 data Work { printings: List<Printing> } where printings.size > 0
 
 pub type Collection { pub readonly edition: Int, works: List<Work> }
+  // Whatever has appeared in an edition stays in that edition, exactly as it was.
+  claim every method {
+    every number: Int, edition: Int {
+      if (old self).page(number, edition) is some(was) { @page(number, edition) == was }
+    }
+  }
+  // Nothing is slipped into an edition once the next has come out.
+  claim every method {
+    every number: Int, edition: Int {
+      if edition < @edition { @page(number, edition) == (old self).page(number, edition) }
+    }
+  }
 
 pub Collection is Json { is_saved = true }
 
@@ -31,6 +43,8 @@ pub fn Collection.pages(self) -> List<Page> { @works.map(work => copy work.lates
 
 // Adds a poem to the present edition.
 pub fn Collection.publish(edit self, take page: Page) {
+  claim @edition == old @edition and @page(old @works.size + 1, @edition) == old page
+
   @works.push(Work { printings: [Printing { edition: @edition, page }] })
 }
 

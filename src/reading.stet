@@ -35,7 +35,17 @@ fn mark_piece(span: [Stroke], sense: Sense) -> Piece {
 }
 
 // How far the reading is from what was typed.
-pub fn Reading.cost(self) -> Int { @pieces.sum(piece => piece.marks.sum(mark => mark.cost())) }
+pub fn Reading.cost(self) -> Int {
+  claim result >= 0 and (result == 0) == @is_faultless()
+
+  @pieces.sum(piece => piece.marks.sum(mark => mark.cost()))
+}
+
+pub spec fn Reading.is_faultless(self) -> Bool {
+  every piece in @pieces {
+    every mark in piece.marks { mark.fate is :kept }
+  }
+}
 
 pub fn Reading.marks(self) -> List<Mark> { @pieces.flat_map(piece => piece.marks) }
 

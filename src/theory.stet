@@ -50,6 +50,15 @@ pub data Verdict { chosen: Reading, nearest: Reading }
 
 pub fn judge(line: [Char], themes: [Theme]) -> Verdict {
   require line.size > 0
+  claim result.nearest == search.nearest(line)
+  claim if themes.is_empty() { result.chosen == result.nearest }
+
+  // A theory adds at most 6 to the cost, and at most a quarter.
+  claim result.chosen.cost() <= result.nearest.cost() + 6
+  claim 4 * result.chosen.cost() <= 5 * result.nearest.cost()
+
+  // Someone who types a faultless line is never corrected for the sake of a theory.
+  claim if result.nearest.is_faultless() { result.chosen.is_faultless() }
 
   nearest = search.nearest(line)
   if themes.is_empty() { return Verdict { chosen: nearest, nearest } }
