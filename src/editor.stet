@@ -7,8 +7,13 @@ import ./page { Page, paragraph }
 import ./theory
 
 fn edit_poem(manuscript: Str, themes: [Theme]) -> Page {
+  // The footnotes give back exactly what was typed.
+  claim result.original() == manuscript
+
   verdict = theory.judge(manuscript.char_list(), themes)
-  Page(verdict.chosen, verdict.confession(themes))
+  poem = Page(verdict.chosen, verdict.confession(themes))
+  proof utf8_back(poem.original(), manuscript)
+  poem
 }
 
 pub fn publish(edit works: Collection, manuscript: Str) -> List<Text> {

@@ -23,9 +23,18 @@ pub fn quote(typed: Str) -> Text {
 // A word with all that follows it, up to the next. The first also has whatever came before it.
 data Passage { word: Text, marks: List<Mark> }
 
+spec fn typed_in(all: [Passage]) -> [Char] {
+  all.flat_map(passage => passage.marks.map(mark => mark.typed))
+}
+
 fn passages(reading: Reading) -> List<Passage> {
+  claim typed_in(result) == reading.typed()
+
   var finished = List<Passage>(), current = Passage { word: "", marks: [] }
-  for piece in reading.pieces {
+  for at, piece in reading.pieces {
+    invariant typed_in(finished) + current.marks.map(mark => mark.typed)
+      == reading.pieces[..at].flat_map(done => done.marks.map(mark => mark.typed))
+
     if piece.sense is :word(word) {
       if not current.word.is_empty() {
         finished.push(replace(edit current, Passage { word: "", marks: [] }))
@@ -41,14 +50,19 @@ fn passages(reading: Reading) -> List<Passage> {
 }
 
 fn source_of(marked: [Mark]) -> Text {
-  var source = ""
-  for mark in marked { source.push_char(mark.typed) }
-  source
+  claim result.char_list() == marked.map(mark => mark.typed)
+
+  Text.from_chars(marked.map(mark => mark.typed))
 }
 
 pub fn annotate(reading: Reading) -> List<Footnote> {
+  claim result.flat_map(note => note.source.char_list()) == reading.typed()
+
+  all = passages(reading)
   var editor = Advocate { mood: reading.cost() }, notes = List<Footnote>()
-  for passage in passages(reading) {
+  for at, passage in all {
+    invariant notes.flat_map(note => note.source.char_list()) == typed_in(all[..at])
+
     defense = editor.defend(passage.marks)
     notes.push(Footnote { word: passage.word, source: source_of(passage.marks), defense })
   }

@@ -16,6 +16,8 @@ pub type Fate = kept | corrected(Char) | discarded(Excuse)
 pub data Mark { typed: Char, fate: Fate }
 
 pub fn strokes(line: [Char]) -> List<Stroke> {
+  claim result.map(stroke => stroke.typed) == line
+
   List.filled_by(line.size, at => Stroke { typed: line[at], excuse: excuse_at(line, at) })
 }
 
@@ -58,10 +60,16 @@ pub fn Mark.printed(self) -> Char? {
 // Returns the cheapest way to mark up these strokes so that they spell these letters.
 pub fn spell(span: [Stroke], letters: [Char]) -> List<Mark> {
   require letters.size <= span.size
+  claim result.map(mark => mark.typed) == span.map(stroke => stroke.typed)
+  claim result.filter_map(mark => mark.printed()) == letters
 
   is_read = plan_spelling(span, letters)
   var marks = List<Mark>(), spelled = 0
   for at, stroke in span {
+    invariant 0 <= spelled <= letters.size and letters.size - spelled <= span.size - at
+    invariant marks.map(mark => mark.typed) == span[..at].map(done => done.typed)
+    invariant marks.filter_map(mark => mark.printed()) == letters[..spelled]
+
     missing = letters.size - spelled
     if missing > 0 and (missing == span.size - at or is_read[at][spelled]) {
       marks.push(stroke.read_as(letters[spelled]))

@@ -32,6 +32,8 @@ pub data Page {
 }
 
 pub fn Page.new(reading: Reading, confession: Text?) -> Page {
+  claim result.original().char_list() == reading.typed()
+
   marked = reading.marks()
   Page {
     title: verse.title(reading),
@@ -62,7 +64,9 @@ fn manner_of(marked: [Mark]) -> Manner {
 pub fn Page.treats(self, theme: Theme) -> Bool { @motifs.any(motif => motif.theme == theme) }
 
 // The footnotes are the only record of what was typed.
-pub fn Page.original(self) -> Text { @footnotes.map(note => note.source).join("") }
+pub fn Page.original(self) -> Text {
+  Text.from_chars(@footnotes.flat_map(note => note.source.char_list()))
+}
 
 pub fn Page.lines(self, number: Int) -> List<Text> {
   var lines: List<Text> = ["No. {number}. {@title}", ""]

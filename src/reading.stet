@@ -1,4 +1,5 @@
 // A reading of a typed line: its words, and what became of each character.
+import ./grammar { State }
 import ./lexicon { Word }
 import ./marks { Mark, Stroke }
 
@@ -11,12 +12,27 @@ pub data Division { sense: Sense, size: Size }
 pub data Piece { sense: Sense, marks: List<Mark> }
 pub data Reading { pieces: List<Piece> }
 
+pub spec fn Reading.typed(self) -> [Char] {
+  @pieces.flat_map(piece => piece.marks.map(mark => mark.typed))
+}
+
+// Each letter of a word is a typed character that was kept or corrected, in the order typed.
+pub spec fn Piece.is_earned(self) -> Bool {
+  :word(word) = @sense else return true
+  @marks.filter_map(mark => mark.printed()) == word.spelling.char_list()
+}
+
 pub fn mark_up(line: [Char], plan: [Division]) -> Reading {
   require plan.sum(division => division.size) == line.size
+  claim result.typed() == line
+  claim every piece in result.pieces { piece.is_earned() }
 
   strokes = marks.strokes(line)
   var pieces = List<Piece>(), at = 0
-  for division in plan {
+  for step, division in plan {
+    invariant at == plan[..step].sum(done => done.size) and 0 <= at <= line.size
+    invariant pieces.flat_map(piece => piece.marks.map(mark => mark.typed)) == line[..at]
+
     pieces.push(mark_piece(strokes[at..at + division.size], division.sense))
     at += division.size
   }
@@ -25,6 +41,9 @@ pub fn mark_up(line: [Char], plan: [Division]) -> Reading {
 }
 
 fn mark_piece(span: [Stroke], sense: Sense) -> Piece {
+  claim result.marks.map(mark => mark.typed) == span.map(stroke => stroke.typed)
+  claim result.is_earned()
+
   marked = match sense {
     :word(word) => marks.spell(span, word.spelling.char_list())
     :stop | :space => span.map(stroke => Mark { typed: stroke.typed, fate: :kept })
@@ -45,6 +64,19 @@ pub spec fn Reading.is_faultless(self) -> Bool {
   every piece in @pieces {
     every mark in piece.marks { mark.fate is :kept }
   }
+}
+
+pub fn Reading.is_grammatical(self) -> Bool {
+  var state = State.start
+  for piece in @pieces {
+    match piece.sense {
+      :word(word) => state = state.after(word.part, word.sound()) else return false
+      :stop => state = state.after_stop() else return false
+      :space | :noise => {}
+    }
+  }
+
+  state.is_final()
 }
 
 pub fn Reading.marks(self) -> List<Mark> { @pieces.flat_map(piece => piece.marks) }

@@ -11,11 +11,15 @@ pub fn nearest(line: [Char]) -> Reading { favoring(line, [], 0) }
 // Returns the reading that would be cheapest if each word on these themes took `pull` off its cost.
 pub fn favoring(line: [Char], themes: [Theme], pull: Int) -> Reading {
   require line.size > 0
+  claim result.typed() == line
+  claim every piece in result.pieces { piece.is_earned() }
 
   var search = Search.new(line.size, themes, pull)
   for stroke in marks.strokes(line) { search.advance(stroke) }
 
-  reading.mark_up(line, search.best_plan())
+  found = reading.mark_up(line, search.best_plan())
+  if not found.is_grammatical() { panic("the search left the grammar") }
+  found
 }
 
 // All the states that a poem can reach. The first is the start, and the search uses their

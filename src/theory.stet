@@ -50,6 +50,8 @@ pub data Verdict { chosen: Reading, nearest: Reading }
 
 pub fn judge(line: [Char], themes: [Theme]) -> Verdict {
   require line.size > 0
+  claim result.chosen.typed() == line
+  claim every piece in result.chosen.pieces { piece.is_earned() }
   claim result.nearest == search.nearest(line)
   claim if themes.is_empty() { result.chosen == result.nearest }
 
