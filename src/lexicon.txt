@@ -27,7 +27,7 @@ noun: cat kitten paw tail fur ear eye lip jaw leg toe nose hip limb chin knee wh
 noun: lad lass dad mum kid man/men king queen fool duke nun judge sage elf/elves god soul self/selves
 noun: tree hill field fern reed weed seed leaf/leaves rose lily poppy tulip log hedge road yard farm
 noun: day year week word deed fact idea joke task fad edge end loop hoop pile link hymn van cab job
-noun: ox/oxen elk deer hog pig cow hen lamb cub yak pony polka jig opera verse query quip art law
+noun: ox/oxen elk deer/deer hog pig cow hen lamb cub yak pony polka jig opera verse query quip art law
 mass: time life fate truth youth luck work folk junk jazz grass gold ink oil wax air clay pomp
 mass: poetry power virtue wit fun
 adjective: old new big small wee red grey pink blue green odd good bad vast high low long tall

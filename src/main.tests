@@ -20,6 +20,7 @@ test "a line of nonsense is published with its footnotes" with scenarios {
       No. 1. Concerning the Hill
 
           A¹ deft² hill;³
+          [Here the poet was called away.]
 
        1. a] ‹a›
           So in the manuscript.

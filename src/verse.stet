@@ -36,20 +36,21 @@ fn set_words(reading: Reading) -> List<SetWord> {
 
 pub fn lines(reading: Reading) -> List<Text> {
   words = set_words(reading)
-  var verse = "", needs_capital = true
+  var verse = "", is_after_full_stop = true
   for at, word in words {
     if at > 0 {
       verse.add(if word.begins_line { "\n" } else { " " })
     }
 
-    verse.add(if needs_capital { capitalized(word.text) } else { word.text })
+    verse.add(if is_after_full_stop { capitalized(word.text) } else { word.text })
     ends_sentence = at + 1 == words.size or words[at + 1].begins_sentence
     stop: Char? = if word.stop is none and ends_sentence { '.' } else { word.stop }
     if stop is some(symbol) { verse.push_char(symbol) }
     verse.add(raised(at + 1))
-    needs_capital = stop is some('.' | '!' | '?')
+    is_after_full_stop = stop is some('.' | '!' | '?')
   }
 
+  if not is_after_full_stop { verse.add("\n[Here the poet was called away.]") }
   verse.lines().map(line => "{line}")
 }
 

@@ -10,7 +10,8 @@ test "the editor adds the capitals, the stops and the line breaks" {
 }
 
 test "the poet's own punctuation stands" {
-  expect set("i weep; owls hoot? but we dine,") == "I¹ weep;² / owls³ hoot?⁴ / But⁵ we⁶ dine,⁷"
+  expect set("i weep; owls hoot? but we dine,")
+    == "I¹ weep;² / owls³ hoot?⁴ / But⁵ we⁶ dine,⁷ / [Here the poet was called away.]"
 }
 
 test "a poem is named for a noun" {
