@@ -2,7 +2,7 @@
 
 ## Open questions about the spec
 - May the editor add a letter that nobody typed? The spec has only kept, corrected and discarded, so he may not.
-- How far is "a limited amount"? Here it's the cost of two slips to a neighboring key, at most.
+- How far is "a limited amount"? Here it's the cost of two slips to a neighboring key at most, and less on a line that needs little correction.
 - Who calls for a new edition? Here the user does, and the old editions can still be read.
 - Which keyboard? Here it's US QWERTY.
 
@@ -13,3 +13,18 @@
 4. A theory never takes him more than a little further from what I typed, and never makes him correct a faultless line.
 5. A published poem never changes without a new edition, and the old edition stays as it was.
 6. A poem that I've been shown is never lost, whether to a crash or to a second kitten at another terminal.
+
+## Other rules
+- A capital counts as kept, and is printed as the verse needs. A run of kept spaces is printed as one gap.
+- A character that isn't on the keyboard is further away than any key. A line that isn't UTF-8 is refused, and the session goes on.
+- A line's ending, and a byte-order mark at the start of the input, aren't part of the line.
+- In a quotation, a control character or one of ‹ › ⟨ is written by its number, as in ⟨U+0009⟩.
+- Of equally near poems, he takes one with the fewest words, unless a theory prefers another.
+- A line is a command only if its first word is exactly one. With the wrong arguments it prints the help. A misspelled command is published.
+- A theme is a favorite once it's in two poems, and there are at least three poems.
+- A period opens when a theme is in two of three consecutive poems, and in more of them than the present period's theme. A period lasts at least four poems, and is named for its theme and for how its first poem was typed.
+- In a new line he looks for the present period's theme, until that period has six poems, and for the top favorite that hasn't had one of the last four periods.
+- A theory's reading is taken only if it has more words on those themes. If the words differ, the page gives the nearest reading too.
+- `/revise` rereads each poem for its own period's theme and the top favorite. The limit on bending is measured from the nearest reading, so editions can't drift. If no verse changes, there's no new edition.
+- New poems join the present edition. The career is worked out from that edition, so a revision may redraw the periods.
+- A collection that can't be read or saved ends the session with exit code 1. One that can't be read is never overwritten.
