@@ -2,6 +2,7 @@
 // would.
 import random
 import ./keyboard
+import ./marks { Fate, Mark }
 
 // Mostly holds a key or moves to a neighbor, and sometimes leaps.
 pub fn mash(seed: u64, size: Size) -> Text {
@@ -30,4 +31,31 @@ pub fn unquote(line: Str) -> Text {
   }
 
   typed + rest
+}
+
+// Returns a mark for each character that a defense admits to correcting or discarding, in order.
+pub fn admissions(defense: Str) -> List<Mark> {
+  var admitted = List<Mark>(), rest = defense
+  loop {
+    (lead, quoted) = rest.cut_text("‹")
+    for _ in 0..lead.count("I close up a space: ") {
+      admitted.push(Mark { typed: ' ', fate: :discarded(:breath) })
+    }
+
+    (inside, after) = (quoted else return admitted).cut_text("›")
+    rest = after else panic("a quotation isn't closed")
+    fate = fate_between(lead, rest)
+    for typed in unquote("‹{inside}›").chars { admitted.push(Mark { typed, fate }) }
+  }
+}
+
+// Says what became of a quotation, going by the words on either side of it.
+fn fate_between(lead: Str, rest: Str) -> Fate {
+  if lead.ends_with("For ") and rest.strip_prefix(" read ") is some(letter) {
+    return :corrected(Char(letter[0]))
+  }
+
+  if lead.ends_with("I reject ") { return :discarded(:stray) }
+  if not lead.ends_with("I omit ") { panic("a quotation isn't explained") }
+  :discarded(if rest.starts_with(", a held key: ") { :held } else { :paw })
 }

@@ -96,7 +96,17 @@ fn Tally.sentence(self) -> Text {
 
 const columns = 78
 
+// Stands for a quoted space while a paragraph is wrapped. A typed one is quoted by its number.
+const quoted_space = "\u{1}"
+
+// Wraps at spaces, but not at those in a quotation, which has to be printed exactly.
 pub fn paragraph(text: Str, indent: Str = "") -> List<Text> {
-  rows = wrapping.at_spaces(text, F64(columns - indent.size), word => F64(word.char_count()))
-  rows.map(row => "{indent}{row}")
+  var bound = "", is_quoted = false
+  for symbol in text.chars {
+    if symbol is '‹' | '›' { is_quoted = symbol == '‹' }
+    if is_quoted and symbol == ' ' { bound.add(quoted_space) } else { bound.push_char(symbol) }
+  }
+
+  rows = wrapping.at_spaces(bound, F64(columns - indent.size), word => F64(word.char_count()))
+  rows.map(row => indent + row.replace(quoted_space, " "))
 }

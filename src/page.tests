@@ -1,0 +1,55 @@
+import ./mashing { admissions, mash, unquote }
+import ./search
+
+// Reads the footnotes back from a printed page, with each defense joined up into one line.
+fn printed_footnotes(lines: [Text]) -> List<Footnote> {
+  var notes = List<Footnote>()
+  for line in lines.split_where(line => line.is_empty())[2] {
+    if line.strip_prefix("    ") is some(row) {
+      notes[notes.size - 1].defense.add("{row} ")
+    } else {
+      word = line.cut(']').0.cut_last(' ').1 else panic("a footnote has a number")
+      notes.push(Footnote { word, source: unquote(line), defense: "" })
+    }
+  }
+
+  notes
+}
+
+// Each printed footnote admits to just the changes that were made in the stretch that it quotes.
+fn expect_candor(line: Str) {
+  found = search.nearest(line.char_list())
+  marked = found.marks()
+  var at = 0
+  for note in printed_footnotes(Page(found, none).lines(1)) {
+    stretch = marked[at..at + note.source.char_count()]
+    expect admissions(note.defense) == stretch.filter(mark => mark.fate is not :kept)
+    at += stretch.size
+  }
+
+  expect at == line.char_count()
+}
+
+test "the printed page owns up to every correction and discard" (seed: u64, anything: Text) {
+  expect_candor(mash(seed, 30) + anything)
+}
+
+test "the printed page owns up to each kind of discard" {
+  expect_candor(each("the kittten", "the kjitten", "the kit ten", "the kit=ten", "m🐈lk", "mi‹›lk"))
+}
+
+test "a quotation keeps all its spaces, wherever the row ends" {
+  expect_candor(each("     cat", "the kit    ten sleeps"))
+
+  quotation = each("‹ ›", "‹   ›", "‹v b›")
+  for before in 60..=80 {
+    rows = paragraph("{"x".repeat(before)} {quotation}, and so on")
+    expect rows.any(row => row.contains(quotation))
+  }
+}
+
+test "a paragraph fills its rows, up to 78 columns" {
+  word = "x".repeat(36)
+  expect paragraph("{word} {word}y z", indent: "    ") == ["    {word} {word}y", "    z"]
+  expect paragraph("{word} {word}yy", indent: "    ") == ["    {word}", "    {word}yy"]
+}
