@@ -8,8 +8,13 @@ pub data Footnote { word: Text, source: Text, defense: Text }
 // Puts typed text between ‹ and ›. A character that a terminal would obey or hide is given by its
 // number, and so are the brackets themselves, so that a quotation can be read back in only one way.
 pub fn quote(typed: Str) -> Text {
+  claim result == quotation(typed.char_list())
+
+  symbols = typed.char_list()
   var quoted = "‹"
-  for symbol in typed.chars {
+  for at, symbol in symbols {
+    invariant quoted == "‹" + symbols[..at].flat_map(done => shown(done))
+
     if symbol.is_unsafe_to_print() or symbol is '‹' | '›' | '⟨' {
       quoted.add("⟨U+{Int(symbol).hex(4).upper_ascii()}⟩")
     } else {
@@ -18,6 +23,13 @@ pub fn quote(typed: Str) -> Text {
   }
 
   quoted + "›"
+}
+
+spec fn quotation(typed: [Char]) -> [u8] { "‹" + typed.flat_map(symbol => shown(symbol)) + "›" }
+
+spec fn shown(symbol: Char) -> [u8] {
+  is_plain = not symbol.is_unsafe_to_print() and symbol is not '‹' | '›' | '⟨'
+  if is_plain { "{symbol}" } else { "⟨U+{Int(symbol).hex(4).upper_ascii()}⟩" }
 }
 
 // A word with all that follows it, up to the next. The first also has whatever came before it.
@@ -29,11 +41,14 @@ spec fn typed_in(all: [Passage]) -> [Char] {
 
 fn passages(reading: Reading) -> List<Passage> {
   claim typed_in(result) == reading.typed()
+  claim result.flat_map(passage => passage.marks) == reading.all_marks()
 
   var finished = List<Passage>(), current = Passage { word: "", marks: [] }
   for at, piece in reading.pieces {
     invariant typed_in(finished) + current.marks.map(mark => mark.typed)
       == reading.pieces[..at].flat_map(done => done.marks.map(mark => mark.typed))
+    invariant finished.flat_map(passage => passage.marks) + current.marks
+      == reading.pieces[..at].flat_map(done => done.marks)
 
     if piece.sense is :word(word) {
       if not current.word.is_empty() {
@@ -55,13 +70,45 @@ fn source_of(marked: [Mark]) -> Text {
   Text.from_chars(marked.map(mark => mark.typed))
 }
 
+// The footnotes divide these marks among them, and each quotes its own and owns up to them.
+pub spec fn account_for(notes: [Footnote], marked: [Mark]) -> Bool {
+  last = notes.last() else return marked.is_empty()
+  from = marked.size - last.source.char_list().size
+  from >= 0
+    and last.source.char_list() == marked[from..].map(mark => mark.typed)
+    and owns_up(last.defense, marked[from..])
+    and account_for(notes[..notes.size - 1], marked[..from])
+}
+
+// The defense names each correction, and quotes each run of discards, among these marks.
+spec fn owns_up(defense: [u8], marked: [Mark]) -> Bool {
+  every run in marked.chunks_by(mark => mark.fate) {
+    every admission in admissions(run) { defense.contains(admission) }
+  }
+}
+
+// Returns the words that have to be said about a run of marks that have the same fate.
+spec fn admissions(run: [Mark]) -> [[u8]] {
+  first = run.first() else return []
+  typed = run.map(mark => mark.typed)
+  match first.fate {
+    :kept => []
+    :corrected(letter) => typed.map(symbol => "For " + quotation([symbol]) + " read {letter}")
+    :discarded(:held | :paw) => ["I omit " + quotation(typed)]
+    :discarded(:breath) => ["I close up a space"]
+    :discarded(:stray) => ["I reject " + quotation(typed)]
+  }
+}
+
 pub fn annotate(reading: Reading) -> List<Footnote> {
   claim result.flat_map(note => note.source.char_list()) == reading.typed()
+  claim account_for(result, reading.all_marks())
 
   all = passages(reading)
   var editor = Advocate { mood: reading.cost() }, notes = List<Footnote>()
   for at, passage in all {
     invariant notes.flat_map(note => note.source.char_list()) == typed_in(all[..at])
+    invariant account_for(notes, all[..at].flat_map(done => done.marks))
 
     defense = editor.defend(passage.marks)
     notes.push(Footnote { word: passage.word, source: source_of(passage.marks), defense })
@@ -83,20 +130,18 @@ fn Advocate.argue(edit self, plea: Plea) -> Text {
 }
 
 fn Advocate.defend(edit self, marked: [Mark]) -> Text {
+  claim owns_up(result, marked)
+
+  runs = marked.chunks_by(mark => mark.fate)
   var sentences = List<Text>()
-  for run in marked.chunks_by(mark => mark.fate) {
-    typed = quote(source_of(run))
-    match run[0].fate {
-      :kept => {}
-      :corrected(letter) => for mark in run {
-        argument = @argue(plea_for(keyboard.distance(mark.typed, letter)))
-        sentences.push("For {quote("{mark.typed}")} read {letter}, {argument}")
+  for at, run in runs {
+    invariant every done in runs[..at] {
+      every admission in admissions(done) {
+        any sentence in sentences { sentence.starts_with(admission) }
       }
-      :discarded(:held) => sentences.push("I omit {typed}, a held key: {@argue(:held)}")
-      :discarded(:paw) => sentences.push("I omit {typed}, {@argue(:paw)}")
-      :discarded(:breath) => sentences.push("I close up a space: {@argue(:breath)}")
-      :discarded(:stray) => sentences.push("I reject {typed}, {@argue(:stray)}")
     }
+
+    sentences += @defend_run(run)
   }
 
   if sentences.is_empty() { sentences.push(@argue(:faultless)) }
@@ -104,7 +149,38 @@ fn Advocate.defend(edit self, marked: [Mark]) -> Text {
     sentences.push("I have lowered the poet's voice.")
   }
 
+  proof join_keeps_openings(sentences.map(sentence => sentence.bytes), " ")
   sentences.join(" ")
+}
+
+proof fn join_keeps_openings(parts: [[u8]], gap: [u8]) {
+  claim every part in parts {
+    every opening: List<u8> {
+      if part.starts_with(opening) { parts.join(gap).contains(opening) }
+    }
+  }
+}
+
+fn Advocate.defend_run(edit self, run: [Mark]) -> List<Text> {
+  claim result.size == admissions(run).size
+  claim every at, admission in admissions(run) { result[at].starts_with(admission) }
+
+  typed = quote(source_of(run))
+  match run[0].fate {
+    :kept => []
+    :corrected(letter) => run.map(mark => @defend_correction(mark, letter))
+    :discarded(:held) => ["I omit {typed}, a held key: {@argue(:held)}"]
+    :discarded(:paw) => ["I omit {typed}, {@argue(:paw)}"]
+    :discarded(:breath) => ["I close up a space: {@argue(:breath)}"]
+    :discarded(:stray) => ["I reject {typed}, {@argue(:stray)}"]
+  }
+}
+
+fn Advocate.defend_correction(edit self, mark: Mark, letter: Char) -> Text {
+  claim result.starts_with("For " + quotation([mark.typed]) + " read {letter}")
+
+  argument = @argue(plea_for(keyboard.distance(mark.typed, letter)))
+  "For {quote(source_of([mark]))} read {letter}, {argument}"
 }
 
 fn plea_for(distance: keyboard.Distance) -> Plea {

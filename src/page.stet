@@ -33,6 +33,7 @@ pub data Page {
 
 pub fn Page.new(reading: Reading, confession: Text?) -> Page {
   claim result.original().char_list() == reading.typed()
+  claim footnotes.account_for(result.footnotes, reading.all_marks())
 
   marked = reading.marks()
   Page {

@@ -16,6 +16,8 @@ pub spec fn Reading.typed(self) -> [Char] {
   @pieces.flat_map(piece => piece.marks.map(mark => mark.typed))
 }
 
+pub spec fn Reading.all_marks(self) -> [Mark] { @pieces.flat_map(piece => piece.marks) }
+
 // Each letter of a word is a typed character that was kept or corrected, in the order typed.
 pub spec fn Piece.is_earned(self) -> Bool {
   :word(word) = @sense else return true
