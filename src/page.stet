@@ -8,6 +8,14 @@ import ./verse
 
 pub data Tally { kept: Size, corrected: Size, discarded: Size, cost: Int }
 
+spec fn Tally.is_of(self, marked: [Mark]) -> Bool {
+  @kept == marked.count(mark => mark.fate is :kept)
+    and @corrected == marked.count(mark => mark.fate is :corrected(_))
+    and @discarded == marked.count(mark => mark.fate is :discarded(_))
+}
+
+pub spec fn Tally.total(self) -> Int { @kept + @corrected + @discarded }
+
 // A word of the poem that belongs to a theme.
 pub data Motif { word: Text, theme: Theme }
 
@@ -34,8 +42,14 @@ pub data Page {
 pub fn Page.new(reading: Reading, confession: Text?) -> Page {
   claim result.original().char_list() == reading.typed()
   claim footnotes.account_for(result.footnotes, reading.all_marks())
+  claim result.tally.is_of(reading.all_marks()) and result.tally.cost == reading.cost()
+
+  // The tally adds up to the length of the line.
+  claim result.tally.total() == reading.typed().size
 
   marked = reading.marks()
+  proof each_has_one_fate(marked)
+  prove marked.map(mark => mark.typed) == reading.typed()
   Page {
     title: verse.title(reading),
     verse: verse.lines(reading),
@@ -51,6 +65,13 @@ pub fn Page.new(reading: Reading, confession: Text?) -> Page {
       .filter_map(word => word.theme.map(theme => Motif { word: word.spelling, theme })),
     manner: manner_of(marked),
   }
+}
+
+proof fn each_has_one_fate(marked: [Mark]) {
+  claim marked.size
+    == marked.count(mark => mark.fate is :kept)
+      + marked.count(mark => mark.fate is :corrected(_))
+      + marked.count(mark => mark.fate is :discarded(_))
 }
 
 fn manner_of(marked: [Mark]) -> Manner {
@@ -70,6 +91,8 @@ pub fn Page.original(self) -> Text {
 }
 
 pub fn Page.lines(self, number: Int) -> List<Text> {
+  claim result.last() == @tally.sentence()
+
   var lines: List<Text> = ["No. {number}. {@title}", ""]
   for line in @verse { lines.push("    {line}") }
 
@@ -91,6 +114,11 @@ pub fn Page.lines(self, number: Int) -> List<Text> {
 }
 
 fn Tally.sentence(self) -> Text {
+  claim result.starts_with(decimal_with_commas(@total()) + " character")
+  claim result.ends_with(
+    ": {@kept} kept, {@corrected} corrected, {@discarded} discarded. Liberties taken: {@cost}."
+  )
+
   typed = (@kept + @corrected + @discarded).with_noun("character", "characters")
   "{typed}: {@kept} kept, {@corrected} corrected, {@discarded} discarded. Liberties taken: {@cost}."
 }

@@ -48,6 +48,26 @@ test "a quotation keeps all its spaces, wherever the row ends" {
   }
 }
 
+fn closing_row(line: Str) -> Text {
+  Page(search.nearest(line.char_list()), none).lines(1).last() else panic("a page isn't empty")
+}
+
+test "the tally counts each kind of discard, at its price" {
+  expect closing_row("o") == "1 character: 1 kept, 0 corrected, 0 discarded. Liberties taken: 0."
+  expect closing_row("=the kjit tten skeeps")
+    == "21 characters: 16 kept, 1 corrected, 4 discarded. Liberties taken: 21."
+}
+
+test "the tally adds up to the line, and agrees with the printed footnotes" (seed: u64) {
+  line = mash(seed, 30)
+  lines = Page(search.nearest(line.char_list()), none).lines(1)
+  admitted = printed_footnotes(lines).flat_map(note => admissions(note.defense))
+  corrected = admitted.count(mark => mark.fate is :corrected(_))
+  counts = "{30 - admitted.size} kept, {corrected} corrected, {admitted.size - corrected} discarded"
+  liberties = admitted.sum(mark => mark.cost())
+  expect lines.last() == "30 characters: {counts}. Liberties taken: {liberties}."
+}
+
 test "a paragraph fills its rows, up to 78 columns" {
   word = "x".repeat(36)
   expect paragraph("{word} {word}y z", indent: "    ") == ["    {word} {word}y", "    z"]
