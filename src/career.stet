@@ -9,12 +9,28 @@ const poems_to_convince = 2
 const min_period_size = 4
 const max_cited_words = 4
 
-fn poems_on(pages: [Page], theme: Theme) -> Int { pages.count(poem => poem.treats(theme)) }
+fn poems_on(pages: [Page], theme: Theme) -> Int {
+  claim result == mentions(pages, theme)
+
+  pages.count(poem => poem.treats(theme))
+}
+
+spec fn mentions(pages: [Page], theme: Theme) -> Int {
+  pages.count(poem => any motif in poem.motifs { motif.theme == theme })
+}
 
 // Returns the recurring themes, with the one that's in the most poems first.
 pub fn favorites(pages: [Page]) -> List<Theme> {
+  claim every theme: Theme {
+    result.has(theme) == (pages.size >= 3 and mentions(pages, theme) >= 2)
+  }
+
+  claim every theme in result { mentions(pages, theme) <= mentions(pages, result[0]) }
+
   if pages.size < sample_size { return [] }
   recurring = Theme.all.filter(theme => poems_on(pages, theme) >= poems_to_convince)
+  prove every theme: Theme { Theme.all.has(theme) }
+  prove every theme: Theme { recurring.has(theme) == (mentions(pages, theme) >= 2) }
   recurring.sorted_by(theme => -poems_on(pages, theme))
 }
 
@@ -25,6 +41,20 @@ pub fn Period.name(self) -> Text { "the {@manner.title} {@theme.title} Period" }
 
 // This never looks ahead, so a new poem can open a period but can't disturb an earlier one.
 pub fn periods(pages: [Page]) -> List<Period> {
+  // A period lasts at least four poems.
+  claim every later in 0..result.size {
+    every earlier in 0..later { result[earlier].start + 4 <= result[later].start }
+  }
+
+  // It's named for its first poem, which is on its theme.
+  claim every period in result {
+    period.start < pages.size
+      and period.manner == pages[period.start].manner
+      and pages[period.start].treats(period.theme)
+  }
+
+  claim if pages.size < 3 { result.is_empty() }
+
   var found = List<Period>()
   for from in 0..=pages.size - sample_size {
     sample = pages[from..from + sample_size]

@@ -1,16 +1,4 @@
-import ./page { Motif, Tally }
-
-fn pages_on(subjects: [List<Theme>]) -> List<Page> {
-  subjects.map(themes => Page {
-    title: "",
-    verse: [],
-    footnotes: [],
-    confession: none,
-    tally: Tally { kept: 0, corrected: 0, discarded: 0, cost: 0 },
-    motifs: themes.map(theme => Motif { word: theme.name, theme }),
-    manner: :broad,
-  })
-}
+import ./mashing { pages_on, wandering_career }
 
 test "a favorite takes three poems, two of which share it" {
   expect favorites(pages_on([[:love], [:love]])) == []
@@ -41,4 +29,24 @@ test "a new poem never disturbs the earlier periods" (subjects: List<List<Theme>
   }
 
   expect not argument(pages).is_empty()
+}
+
+test "a period opens where NOTES.md says, and nowhere else" (seed: u64) {
+  pages = wandering_career(seed, 40)
+  found = periods(pages)
+  var opened = 0
+  for from in 0..pages.size - 2 {
+    three = pages[from..from + 3]
+    present = found[..opened].last()
+    if present is some(period) and from < period.start + 4 { continue }
+    to_beat = max(1, present.map(period => poems_on(three, period.theme)) else 0)
+    most = Theme.all.map(theme => poems_on(three, theme)).max() else panic("there are themes")
+    if most <= to_beat { continue }
+
+    expect opened < found.size and poems_on(three, found[opened].theme) == most
+    expect three.find_where(poem => poem.treats(found[opened].theme)) == found[opened].start - from
+    opened += 1
+  }
+
+  expect opened == found.size
 }

@@ -1,8 +1,10 @@
-// Helpers for the tests, which make up lines as a kitten would, and read footnotes as a scholar
-// would.
+// Helpers for the tests, which make up lines and careers as a kitten would, and read footnotes as a
+// scholar would.
 import random
 import ./keyboard
+import ./lexicon { Theme }
 import ./marks { Fate, Mark }
+import ./page { Motif, Page, Tally }
 
 // Mostly holds a key or moves to a neighbor, and sometimes leaps.
 pub fn mash(seed: u64, size: Size) -> Text {
@@ -16,6 +18,31 @@ pub fn mash(seed: u64, size: Size) -> Text {
   }
 
   line
+}
+
+// Returns pages that have these themes, and nothing else.
+pub fn pages_on(subjects: [List<Theme>]) -> List<Page> {
+  subjects.map(themes => Page {
+    title: "",
+    verse: [],
+    footnotes: [],
+    confession: none,
+    tally: Tally { kept: 0, corrected: 0, discarded: 0, cost: 0 },
+    motifs: themes.map(theme => Motif { word: theme.name, theme }),
+    manner: :broad,
+  })
+}
+
+// Dwells on a theme for a few poems at a time, with digressions.
+pub fn wandering_career(seed: u64, size: Size) -> List<Page> {
+  var rng = random.new(seed), subjects = List<List<Theme>>(), preoccupation = Theme.home
+  for _ in 0..size {
+    passing = Theme.all[rng.below(Theme.all.size)]
+    if rng.below(4) == 0 { preoccupation = passing }
+    subjects.push([preoccupation, passing].filter(_ => rng.below(3) > 0))
+  }
+
+  pages_on(subjects)
 }
 
 // Returns the typed text that the first quotation in this line stands for.

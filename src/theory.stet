@@ -12,6 +12,19 @@ const periods_of_rest = 4
 
 // He looks for the theme of the present period, and for the favorite that he thinks will be next.
 pub fn expected_themes(pages: [Page]) -> List<Theme> {
+  // He has no theory until there are three poems.
+  claim if pages.size < 3 { result.is_empty() }
+
+  // A theme that has had one of the last four periods is rested, unless that's the present one and
+  // it has fewer than six poems.
+  claim every period in career.periods(pages).last_items(4) {
+    if result.has(period.theme) {
+      career.periods(pages).last() is some(present)
+        and present.theme == period.theme
+        and pages.size < present.start + 6
+    }
+  }
+
   periods = career.periods(pages)
   var themes = List<Theme>()
   if periods.last() is some(present) and pages.size < present.start + poems_until_bored {
@@ -28,6 +41,15 @@ pub fn expected_themes(pages: [Page]) -> List<Theme> {
 
 // For a new edition, he looks in each poem for its own period's theme and the poet's great subject.
 pub fn in_hindsight(pages: [Page]) -> List<List<Theme>> {
+  claim result.size == pages.size
+  claim every at, themes in result {
+    every theme: Theme {
+      themes.has(theme)
+        == (career.favorites(pages).first() == theme
+          or is_in_period_of(career.periods(pages), at, theme))
+    }
+  }
+
   periods = career.periods(pages)
   favorites = career.favorites(pages)
   List.filled_by(pages.size, at => {
@@ -38,6 +60,15 @@ pub fn in_hindsight(pages: [Page]) -> List<List<Theme>> {
 
     themes
   })
+}
+
+// The poem at this index falls between the start of a period on this theme and that of the next.
+spec fn is_in_period_of(periods: [career.Period], at: Int, theme: Theme) -> Bool {
+  any own, period in periods {
+    period.theme == theme
+      and period.start <= at
+      and (own + 1 == periods.size or at < periods[own + 1].start)
+  }
 }
 
 // This is the cost of two slips to a neighboring key.

@@ -1,4 +1,4 @@
-import ./mashing { mash }
+import ./mashing { mash, pages_on }
 
 test "a theory tips a close reading" {
   verdict = judge("asdfghjkl;".char_list(), [:hunt])
@@ -19,4 +19,42 @@ test "a theory bends a reading only a little, and only toward itself" (seed: u64
   expect 0 <= bend <= 6 and 4 * bend <= verdict.nearest.cost()
   expect verdict.chosen == verdict.nearest
     or evidence(verdict.chosen, [theme]).size > evidence(verdict.nearest, [theme]).size
+}
+
+// Returns a career that has this many poems on each theme in turn.
+fn phases(lengths: [(Theme, Size)]) -> List<Page> {
+  pages_on(lengths.flat_map(((theme, poems)) => List.filled_by(poems, _ => List.filled(1, theme))))
+}
+
+test "he looks for the present period's theme until it has six poems" {
+  expect expected_themes(phases([(:love, 2)])) == []
+  expect expected_themes(phases([(:love, each(3..=5))])) == [:love]
+  expect expected_themes(phases([(:love, 6)])) == []
+  expect expected_themes(phases([(:love, 6), (:hunt, 5)])) == [:hunt]
+  expect expected_themes(phases([(:love, 6), (:hunt, 6)])) == []
+}
+
+test "he also looks for the top favorite that hasn't had a period" {
+  pages = pages_on([[:love, :hunt], [:love], [:love, :ruin], [:hunt, :ruin], [:love, :ruin]])
+  expect expected_themes(pages) == [:love, :ruin]
+}
+
+test "a theme rests for four periods, and then he looks for it again" {
+  var lengths: List<(Theme, Size)> = [(:love, 9)]
+  for theme in [Theme.hunt, :ruin, :home] {
+    lengths.push((theme, 5))
+    expect expected_themes(phases(lengths)) == [theme]
+  }
+
+  lengths.push((:night, 5))
+  expect expected_themes(phases(lengths)) == [:night, :love]
+}
+
+test "in hindsight, each poem has the top favorite and its own period's theme" {
+  pages = phases([(:home, 1), (:hunt, 5), (:love, 6), (:ruin, 3)])
+  themes = in_hindsight(pages)
+  expect themes.size == 15 and themes[0] == [:love]
+  expect themes[1..6].all(sought => sought == [:love, :hunt])
+  expect themes[6..12].all(sought => sought == [:love])
+  expect themes[12..].all(sought => sought == [:love, :ruin])
 }
