@@ -19,13 +19,37 @@ pub spec fn Reading.typed(self) -> [Char] {
 pub spec fn Reading.all_marks(self) -> [Mark] { @pieces.flat_map(piece => piece.marks) }
 
 // Each letter of a word is a typed character that was kept or corrected, in the order typed.
+// Outside a word nothing is corrected, and only a space or a stop is kept.
 pub spec fn Piece.is_earned(self) -> Bool {
-  :word(word) = @sense else return true
-  @marks.filter_map(mark => mark.printed()) == word.spelling.char_list()
+  match @sense {
+    :word(word) => @marks.filter_map(mark => mark.printed()) == word.spelling.char_list()
+    :space => @marks.size == 1 and @marks[0].fate is :kept and @marks[0].typed == ' '
+    :stop => @marks.size == 1 and @marks[0].fate is :kept and is_stop(@marks[0].typed)
+    :noise => every mark in @marks { mark.fate is :discarded(_) }
+  }
+}
+
+pub spec fn is_stop(typed: Char) -> Bool { typed is '.' | ',' | ';' | ':' | '!' | '?' }
+
+spec fn Sense.suits(self, typed: [Char]) -> Bool {
+  match self {
+    :space => typed.size == 1 and typed[0] == ' '
+    :stop => typed.size == 1 and is_stop(typed[0])
+    :word(_) | :noise => true
+  }
+}
+
+// The plan takes up the whole line, and finds spaces and stops only where they were typed.
+pub spec fn divides(plan: [Division], line: [Char]) -> Bool {
+  first = plan.first() else return line.is_empty()
+  first.size <= line.size
+    and first.sense.suits(line[..first.size])
+    and divides(plan[1..], line[first.size..])
 }
 
 pub fn mark_up(line: [Char], plan: [Division]) -> Reading {
   require plan.sum(division => division.size) == line.size
+  proved require divides(plan, line)
   claim result.typed() == line
   claim every piece in result.pieces { piece.is_earned() }
 
@@ -34,6 +58,7 @@ pub fn mark_up(line: [Char], plan: [Division]) -> Reading {
   for step, division in plan {
     invariant at == plan[..step].sum(done => done.size) and 0 <= at <= line.size
     invariant pieces.flat_map(piece => piece.marks.map(mark => mark.typed)) == line[..at]
+    invariant divides(plan[step..], line[at..])
 
     pieces.push(mark_piece(strokes[at..at + division.size], division.sense))
     at += division.size
@@ -43,6 +68,7 @@ pub fn mark_up(line: [Char], plan: [Division]) -> Reading {
 }
 
 fn mark_piece(span: [Stroke], sense: Sense) -> Piece {
+  proved require sense.suits(span.map(stroke => stroke.typed))
   claim result.marks.map(mark => mark.typed) == span.map(stroke => stroke.typed)
   claim result.is_earned()
 

@@ -13,9 +13,14 @@ pub fn favoring(line: [Char], themes: [Theme], pull: Int) -> Reading {
   require line.size > 0
   claim result.typed() == line
   claim every piece in result.pieces { piece.is_earned() }
+  claim result.is_grammatical()
 
   var search = Search.new(line.size, themes, pull)
-  for stroke in marks.strokes(line) { search.advance(stroke) }
+  for at, stroke in marks.strokes(line) {
+    invariant search.typed == line[..at]
+
+    search.advance(stroke)
+  }
 
   found = reading.mark_up(line, search.best_plan())
   if not found.is_grammatical() { panic("the search left the grammar") }
@@ -80,6 +85,15 @@ data Trail { score: Int = unreached, from: Size = 0, source: Size = 0 }
 
 data Arrival { trail: Trail = Trail {}, move: Move = :noise }
 
+// A space or a stop takes up one character, at this index, which really is one.
+spec fn Arrival.suits(self, typed: Char, at: Int) -> Bool {
+  match @move {
+    :space => @trail.from == at and typed == ' '
+    :stop => @trail.from == at and reading.is_stop(typed)
+    :word(_) | :noise => true
+  }
+}
+
 fn Trail.plus(self, score: Int) -> Trail { Trail { ..self, score: @score + score } }
 
 fn Arrival.offer(edit self, trail: Trail, move: Move) {
@@ -95,9 +109,17 @@ type Search {
   // For each letter of each word of each route, the best way to have spelled up to and including
   // it.
   spelling: List<Trail>,
+  // The characters that have been read so far.
+  typed: ProofOnly<List<Char>> = proof_only([]),
 }
+  claim @arrivals.size == @typed.size + 1
+  claim every at, typed in @typed {
+    every arrival in @arrivals[at + 1] { arrival.suits(typed, at) }
+  }
 
 fn Search.new(line_size: Size, themes: [Theme], pull: Int) -> Search {
+  claim result.typed.is_empty()
+
   scale = line_size + 1
   word_scores = lexicon.words.map(word => {
     if word.theme is some(theme) and themes.has(theme) { -pull * scale } else { 1 }
@@ -116,13 +138,19 @@ fn Search.leave(self, source: Size) -> Trail {
 }
 
 fn Search.advance(edit self, stroke: Stroke) {
+  claim @typed == old @typed + [stroke.typed]
+
   var next = List.filled(states.size, Arrival {})
   @advance_between_words(stroke, edit next)
   @advance_within_words(stroke, edit next)
   @arrivals.push(next)
+  @typed = proof_only(@typed + [stroke.typed])
 }
 
 fn Search.advance_between_words(self, stroke: Stroke, edit next: List<Arrival>) {
+  proved require every arrival in next { arrival.suits(stroke.typed, @typed.size) }
+  claim every arrival in next { arrival.suits(stroke.typed, @typed.size) }
+
   for source, state in states {
     trail = @leave(source)
     next[source].offer(trail.plus(stroke.excuse.cost * @scale), :noise)
@@ -136,6 +164,10 @@ fn Search.advance_between_words(self, stroke: Stroke, edit next: List<Arrival>) 
 }
 
 fn Search.advance_within_words(edit self, stroke: Stroke, edit next: List<Arrival>) {
+  proved require every arrival in next { arrival.suits(stroke.typed, @typed.size) }
+  claim @typed == old @typed
+  claim every arrival in next { arrival.suits(stroke.typed, @typed.size) }
+
   to_discard = stroke.excuse.cost * @scale
   to_read = List.filled_by(26, letter => stroke.read_as(Char('a' + u8(letter))).cost() * @scale)
   var cell = 0
@@ -159,10 +191,14 @@ fn Search.advance_within_words(edit self, stroke: Stroke, edit next: List<Arriva
 
 // Some final state has always been reached, since any one character can be corrected to "O".
 fn Search.best_plan(self) -> List<Division> {
+  claim reading.divides(result, @typed)
+
   endings = states.filter(state => state.is_final()).map(position_of)
   var state = endings.min_by(ending => @leave(ending).score) else panic("a poem can end")
   var plan = List<Division>(), at = @arrivals.size - 1
   while at > 0 {
+    invariant 0 <= at <= @typed.size and reading.divides(plan.reversed(), @typed[at..])
+
     Arrival { trail, move } = @arrivals[at][state]
     plan.push(Division { sense: move.sense(), size: at - trail.from })
     (at, state) = (trail.from, trail.source)

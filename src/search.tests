@@ -16,6 +16,13 @@ test "a faultless line is left alone" {
   expect reading.marks().all(mark => mark.fate is :kept)
 }
 
+test "only a space or a stop is kept outside a word" {
+  symbol = Char(u8(each(32..127)))
+  found = nearest("i weep{symbol}".char_list())
+  is_kept_outside = found.pieces.last()?.sense is some(:space | :stop)
+  expect is_kept_outside == " .,;:!?".char_list().has(symbol)
+}
+
 fn expect_sound(line: [Char], found: Reading) {
   expect found.marks().map(mark => mark.typed) == line
   var state = State.start
@@ -26,7 +33,10 @@ fn expect_sound(line: [Char], found: Reading) {
         expect printed == word.spelling.char_list()
         state = state.after(word.part, word.sound()) else panic("a word is out of place")
       }
-      :stop => state = state.after(:stop, :consonant) else panic("a stop is out of place")
+      :stop => {
+        expect printed.size == 1 and ".,;:!?".char_list().has(printed[0])
+        state = state.after(:stop, :consonant) else panic("a stop is out of place")
+      }
       :space => expect printed == [' ']
       :noise => expect printed.is_empty()
     }
