@@ -14,6 +14,7 @@ pub table Theme | title: Str   | topic: Str {
 }
 
 pub data Word { spelling: Text, part: Part, theme: Theme? }
+  where spelling.size > 0 and every letter in spelling.bytes { letter is 'a'..='z' }
 
 // This goes by spelling, so the vocabulary has to leave out words such as "hour" and "ewe".
 pub fn Word.sound(self) -> Sound {

@@ -40,6 +40,8 @@ pub data Page {
 }
 
 pub fn Page.new(reading: Reading, confession: Text?) -> Page {
+  proved require reading.is_earned()
+  claim verse.spells(result.verse, reading)
   claim result.original().char_list() == reading.typed()
   claim footnotes.account_for(result.footnotes, reading.all_marks())
   claim result.tally.is_of(reading.all_marks()) and result.tally.cost == reading.cost()

@@ -18,6 +18,10 @@ pub spec fn Reading.typed(self) -> [Char] {
 
 pub spec fn Reading.all_marks(self) -> [Mark] { @pieces.flat_map(piece => piece.marks) }
 
+pub spec fn Reading.is_earned(self) -> Bool {
+  every piece in @pieces { piece.is_earned() }
+}
+
 // Each letter of a word is a typed character that was kept or corrected, in the order typed.
 // Outside a word nothing is corrected, and only a space or a stop is kept.
 pub spec fn Piece.is_earned(self) -> Bool {
@@ -51,7 +55,7 @@ pub fn mark_up(line: [Char], plan: [Division]) -> Reading {
   require plan.sum(division => division.size) == line.size
   proved require divides(plan, line)
   claim result.typed() == line
-  claim every piece in result.pieces { piece.is_earned() }
+  claim result.is_earned()
 
   strokes = marks.strokes(line)
   var pieces = List<Piece>(), at = 0

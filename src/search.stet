@@ -12,7 +12,7 @@ pub fn nearest(line: [Char]) -> Reading { favoring(line, [], 0) }
 pub fn favoring(line: [Char], themes: [Theme], pull: Int) -> Reading {
   require line.size > 0
   claim result.typed() == line
-  claim every piece in result.pieces { piece.is_earned() }
+  claim result.is_earned()
   claim result.is_grammatical()
 
   var search = Search.new(line.size, themes, pull)

@@ -82,7 +82,7 @@ pub data Verdict { chosen: Reading, nearest: Reading }
 pub fn judge(line: [Char], themes: [Theme]) -> Verdict {
   require line.size > 0
   claim result.chosen.typed() == line
-  claim every piece in result.chosen.pieces { piece.is_earned() }
+  claim result.chosen.is_earned() and result.chosen.is_grammatical()
   claim result.nearest == search.nearest(line)
   claim if themes.is_empty() { result.chosen == result.nearest }
 

@@ -1,16 +1,54 @@
 // Sets a reading as lines of verse, with a title, punctuation and footnote numbers.
 import ./grammar { State }
-import ./reading { Reading }
+import ./reading { Piece, Reading, is_stop }
 
 // A line this long is broken before a preposition.
 const full_line_words = 3
+
+const interruption = "[Here the poet was called away.]"
+
+// The verse has the reading's words, in order, and no others but a closing note of the editor's.
+pub spec fn spells(verse: [Text], reading: Reading) -> Bool {
+  words_in(verse) == words_of(reading.pieces)
+    or (verse.last() == interruption
+      and words_in(verse[..verse.size - 1]) == words_of(reading.pieces))
+}
+
+// This and words_of give each word in small letters, with a space before it.
+spec fn words_in(verse: [Text]) -> [u8] { verse.flat_map(line => " " + unadorned(line)) }
+
+spec fn words_of(pieces: [Piece]) -> [u8] {
+  pieces.flat_map(piece => if piece.sense is :word(word) { " " + word.spelling } else { "" })
+}
+
+// Leaves just the letters and the spaces.
+spec fn unadorned(text: [u8]) -> [u8] {
+  text.filter(byte => byte.is_letter() or byte == ' ').map(byte => byte.lower_ascii())
+}
+
+proof fn unadorned_word(text: [u8], small: [u8]) {
+  require text.size == small.size
+  require every at, letter in small { letter is 'a'..='z' and text[at].lower_ascii() == letter }
+  claim unadorned(text) == small
+}
 
 // `stop` is the poet's own punctuation after the word, if there's any.
 data SetWord { text: Text, begins_sentence: Bool, begins_line: Bool, stop: Char? = none }
 
 fn set_words(reading: Reading) -> List<SetWord> {
+  proved require reading.is_earned()
+  claim result.flat_map(word => " " + unadorned(word.text)) == words_of(reading.pieces)
+  claim every word in result {
+    if word.stop is some(symbol) { is_stop(symbol) }
+  }
+
   var words = List<SetWord>(), state = State.start, on_line = 0
-  for piece in reading.pieces {
+  for at, piece in reading.pieces {
+    invariant words.flat_map(word => " " + unadorned(word.text)) == words_of(reading.pieces[..at])
+    invariant every word in words {
+      if word.stop is some(symbol) { is_stop(symbol) }
+    }
+
     match piece.sense {
       :word(word) => {
         if state is :cried and words[0].text != "O" { words[0].stop = ',' }
@@ -19,7 +57,9 @@ fn set_words(reading: Reading) -> List<SetWord> {
           or word.part is :conjunction
           or (word.part is :preposition and on_line >= full_line_words)
         on_line = if begins_line { 1 } else { on_line + 1 }
-        words.push(SetWord { text: word.in_print(), begins_sentence, begins_line })
+        text = word.in_print()
+        proof unadorned_word(text, word.spelling)
+        words.push(SetWord { text, begins_sentence, begins_line })
         state = state.after(word.part, word.sound()) else panic("a reading is grammatical")
       }
       :stop => {
@@ -35,30 +75,60 @@ fn set_words(reading: Reading) -> List<SetWord> {
 }
 
 pub fn lines(reading: Reading) -> List<Text> {
-  words = set_words(reading)
-  var verse = "", is_after_full_stop = true
-  for at, word in words {
-    if at > 0 {
-      verse.add(if word.begins_line { "\n" } else { " " })
-    }
+  proved require reading.is_earned()
+  claim spells(result, reading)
 
-    verse.add(if is_after_full_stop { capitalized(word.text) } else { word.text })
+  words = set_words(reading)
+  var verse = List<Text>(), is_after_full_stop = true
+  for at, word in words {
+    invariant words_in(verse) == words[..at].flat_map(done => " " + unadorned(done.text))
+
     ends_sentence = at + 1 == words.size or words[at + 1].begins_sentence
     stop: Char? = if word.stop is none and ends_sentence { '.' } else { word.stop }
-    if stop is some(symbol) { verse.push_char(symbol) }
-    verse.add(raised(at + 1))
+    add_word(edit verse, adorn(word.text, is_after_full_stop, stop, at + 1), word.begins_line)
     is_after_full_stop = stop is some('.' | '!' | '?')
   }
 
-  if not is_after_full_stop { verse.add("\n[Here the poet was called away.]") }
-  verse.lines().map(line => "{line}")
+  if not is_after_full_stop { verse.push(interruption) }
+  verse
 }
 
-fn capitalized(word: Str) -> Text { word[..1].upper_ascii() + word[1..] }
+fn add_word(edit verse: List<Text>, word: Str, begins_line: Bool) {
+  claim words_in(verse) == words_in(old verse) + " " + unadorned(word)
+
+  if not begins_line and verse.pop() is some(line) {
+    verse.push("{line} {word}")
+  } else {
+    verse.push(word)
+  }
+}
+
+fn adorn(word: Str, has_capital: Bool, stop: Char?, footnote: Size) -> Text {
+  proved require if stop is some(symbol) { is_stop(symbol) }
+  claim unadorned(result) == unadorned(word)
+
+  var text: Text = if has_capital { capitalized(word) } else { word }
+  if stop is some(symbol) { text.push_char(symbol) }
+  text + raised(footnote)
+}
+
+fn capitalized(word: Str) -> Text {
+  claim unadorned(result) == unadorned(word)
+
+  word[..1].upper_ascii() + word[1..]
+}
 
 fn raised(number: Size) -> Text {
-  digits = "⁰¹²³⁴⁵⁶⁷⁸⁹".char_list()
-  "{number}".bytes.map(digit => "{digits[digit - '0']}").join("")
+  claim unadorned(result).is_empty()
+
+  var text = ""
+  for digit in "{number}".bytes {
+    invariant unadorned(text).is_empty()
+
+    text.add(["⁰", "¹", "²", "³", "⁴", "⁵", "⁶", "⁷", "⁸", "⁹"][digit - '0'])
+  }
+
+  text
 }
 
 const openings: List<Text> = [

@@ -1,3 +1,4 @@
+import ./mashing { mash }
 import ./search
 
 fn set(line: Str) -> Text { lines(search.nearest(line.char_list())).join(" / ") }
@@ -13,6 +14,25 @@ test "the poet's own punctuation stands" {
   expect set("i weep; owls hoot? but we dine,")
     == "I¹ weep;² / owls³ hoot?⁴ / But⁵ we⁶ dine,⁷ / [Here the poet was called away.]"
 }
+
+test "each word has its footnote's number, and any stop that was kept after it" (seed: u64) {
+  found = search.nearest("{mash(seed, 20)}, {mash(seed +% 1, 20)}!".char_list())
+  printed = lines(found).join(" ").words().map(word => word.lower_ascii())
+  var number = 0, spelling = ""
+  for piece in found.pieces {
+    match piece.sense {
+      :word(word) => {
+        (number, spelling) = (number + 1, word.spelling)
+        ending = printed[number - 1].strip_prefix(spelling) else panic("a word is missing")
+        expect ending.trim_chars(ascii_set(".,;:!?")) == raised(number)
+      }
+      :stop => expect printed[number - 1] == "{spelling}{piece.marks[0].typed}{raised(number)}"
+      :space | :noise => {}
+    }
+  }
+}
+
+expect raised(1234567890) == "¹²³⁴⁵⁶⁷⁸⁹⁰"
 
 test "a poem is named for a noun" {
   expect title(search.nearest("the kitten saw a moth".char_list())) == "Ode to the Moth"
