@@ -4,11 +4,38 @@ import ./collection { Collection }
 import ./footnotes
 import ./lexicon { Theme }
 import ./page { Page, paragraph }
+import ./reading { Reading }
+import ./search
 import ./theory
+
+// The page sets out a grammatical reading of this line whose every letter was typed, at its true
+// price.
+spec fn is_faithful(poem: Page, line: [Char]) -> Bool {
+  any reading: Reading {
+    reading.typed() == line
+      and reading.is_earned()
+      and reading.is_grammatical()
+      and poem.presents(reading)
+  }
+}
+
+// The page's liberties are at most 6 more than the nearest reading's, and at most a quarter more.
+spec fn bends_little(poem: Page, nearest: Reading) -> Bool {
+  poem.tally.cost <= nearest.liberties() + 6 and 4 * poem.tally.cost <= 5 * nearest.liberties()
+}
 
 fn edit_poem(manuscript: Str, themes: [Theme]) -> Page {
   // The footnotes give back exactly what was typed.
   claim result.original() == manuscript
+  claim result.tally.total() == manuscript.char_list().size
+  claim is_faithful(result, manuscript.char_list())
+  claim bends_little(result, search.nearest(manuscript.char_list()))
+  claim if themes.is_empty() { result.presents(search.nearest(manuscript.char_list())) }
+
+  // A faultless line is printed with nothing corrected or discarded, whatever the theory.
+  claim if search.nearest(manuscript.char_list()).is_faultless() {
+    result.tally.corrected == 0 and result.tally.discarded == 0
+  }
 
   verdict = theory.judge(manuscript.char_list(), themes)
   poem = Page(verdict.chosen, verdict.confession(themes))

@@ -39,8 +39,22 @@ pub fn Stroke.read_as(self, letter: Char) -> Mark {
 
 pub fn Stroke.discard(self) -> Mark { Mark { typed: @typed, fate: :discarded(@excuse) } }
 
+// The price list in README.md.
+pub spec fn Mark.price(self) -> Int {
+  match @fate {
+    :kept => 0
+    :corrected(letter) => max(4 * keyboard.distance(@typed, letter) - 1, 3)
+    :discarded(:held) => 1
+    :discarded(:paw) => 4
+    :discarded(:breath) => 5
+    :discarded(:stray) => 8
+  }
+}
+
 // A correction costs 3 for a neighboring key, and 4 more for each further step.
 pub fn Mark.cost(self) -> Int {
+  claim result == @price()
+
   match @fate {
     :kept => 0
     :corrected(letter) => 3 + 4 * max(keyboard.distance(@typed, letter) - 1, 0)

@@ -39,12 +39,18 @@ pub data Page {
   manner: Manner,
 }
 
+// The verse, the footnotes and the tally all describe this reading, and its liberties.
+pub spec fn Page.presents(self, reading: Reading) -> Bool {
+  verse.spells(@verse, reading)
+    and footnotes.account_for(@footnotes, reading.all_marks())
+    and @tally.is_of(reading.all_marks())
+    and @tally.cost == reading.liberties()
+}
+
 pub fn Page.new(reading: Reading, confession: Text?) -> Page {
   proved require reading.is_earned()
-  claim verse.spells(result.verse, reading)
+  claim result.presents(reading) and result.confession == confession
   claim result.original().char_list() == reading.typed()
-  claim footnotes.account_for(result.footnotes, reading.all_marks())
-  claim result.tally.is_of(reading.all_marks()) and result.tally.cost == reading.cost()
 
   // The tally adds up to the length of the line.
   claim result.tally.total() == reading.typed().size
@@ -93,6 +99,9 @@ pub fn Page.original(self) -> Text {
 }
 
 pub fn Page.lines(self, number: Int) -> List<Text> {
+  // The verse comes after the title and a blank row, and the tally comes last.
+  claim result.size > @verse.size + 2
+  claim every at, line in @verse { result[at + 2] == "    " + line }
   claim result.last() == @tally.sentence()
 
   var lines: List<Text> = ["No. {number}. {@title}", ""]

@@ -88,8 +88,13 @@ fn mark_piece(span: [Stroke], sense: Sense) -> Piece {
 // How far the reading is from what was typed.
 pub fn Reading.cost(self) -> Int {
   claim result >= 0 and (result == 0) == @is_faultless()
+  claim result == @liberties()
 
   @pieces.sum(piece => piece.marks.sum(mark => mark.cost()))
+}
+
+pub spec fn Reading.liberties(self) -> Int {
+  @pieces.sum(piece => piece.marks.sum(mark => mark.price()))
 }
 
 pub spec fn Reading.is_faultless(self) -> Bool {
