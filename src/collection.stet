@@ -9,6 +9,12 @@ data Printing { edition: Int, page: Page }
 data Work { printings: List<Printing> } where printings.size > 0
 
 pub type Collection { pub readonly edition: Int, works: List<Work> }
+  // Every page is from an edition that's out, and quotes a line. A file is tested for this.
+  claim every work in @works {
+    every printing in work.printings {
+      printing.edition <= @edition and printing.page.has_manuscript()
+    }
+  }
   // Whatever has appeared in an edition stays in that edition, exactly as it was.
   claim every method {
     every number: Int, edition: Int {
@@ -43,6 +49,7 @@ pub fn Collection.pages(self) -> List<Page> { @works.map(work => copy work.lates
 
 // Adds a poem to the present edition.
 pub fn Collection.publish(edit self, take page: Page) {
+  require page.has_manuscript()
   claim @edition == old @edition and @page(old @works.size + 1, @edition) == old page
 
   @works.push(Work { printings: [Printing { edition: @edition, page }] })
@@ -51,6 +58,7 @@ pub fn Collection.publish(edit self, take page: Page) {
 // Issues a new edition, which has these pages for the same manuscripts.
 pub fn Collection.reissue(edit self, pages: [Page]) {
   require pages.size == @works.size
+  require every poem in pages { poem.has_manuscript() }
   require every at, poem in pages { poem.original() == @works[at].latest().original() }
 
   @edition += 1

@@ -64,6 +64,23 @@ test "a damaged collection is reported, and left as it is" with scenarios {
   })
 }
 
+test "so is one that has the right shape, but that he couldn't have written" with scenarios {
+  with_tool(() => {
+    _ = session("milk\n")
+    saved = read_file("collected-works.json") else panic("it was saved")
+    damaged = each(
+      saved.replace(`"source":"milk"`, `"source":""`),
+      saved.replace(`"edition":1,"page"`, `"edition":2,"page"`),
+    )
+
+    write_file("collected-works.json", damaged)
+    outcome = run_command("", input: "/revise\n")
+    expect outcome.exit_code == 1 and outcome.stdout == ""
+    expect outcome.stderr.starts_with("kitten: the collection can't be read: ")
+    expect read_file("collected-works.json") == damaged
+  })
+}
+
 test "two kittens at once are published one after the other" with scenarios {
   with_tool(() => check_concurrent("", "", first_input: "milk\n", second_input: "ham\n"))
 }

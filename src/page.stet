@@ -93,6 +93,8 @@ fn manner_of(marked: [Mark]) -> Manner {
 
 pub fn Page.treats(self, theme: Theme) -> Bool { @motifs.any(motif => motif.theme == theme) }
 
+pub fn Page.has_manuscript(self) -> Bool { @footnotes.any(note => not note.source.is_empty()) }
+
 // The footnotes are the only record of what was typed.
 pub fn Page.original(self) -> Text {
   Text.from_chars(@footnotes.flat_map(note => note.source.char_list()))
