@@ -45,12 +45,22 @@ fn Work.page(self, edition: Int) -> Page? {
 fn Work.latest(self) -> read Page { @printings[@printings.size - 1].page }
 
 // Returns the present edition.
-pub fn Collection.pages(self) -> List<Page> { @works.map(work => copy work.latest()) }
+pub fn Collection.pages(self) -> List<Page> {
+  claim result == @present()
+  claim every at, poem in result { @page(at + 1, @edition) == poem }
+
+  @works.map(work => copy work.latest())
+}
+
+pub spec fn Collection.present(self) -> [Page] {
+  @works.map(work => work.printings[work.printings.size - 1].page)
+}
 
 // Adds a poem to the present edition.
 pub fn Collection.publish(edit self, take page: Page) {
   require page.has_manuscript()
   claim @edition == old @edition and @page(old @works.size + 1, @edition) == old page
+  claim @present() == (old self).present() + [old page]
 
   @works.push(Work { printings: [Printing { edition: @edition, page }] })
 }
@@ -60,6 +70,7 @@ pub fn Collection.reissue(edit self, pages: [Page]) {
   require pages.size == @works.size
   require every poem in pages { poem.has_manuscript() }
   require every at, poem in pages { poem.original() == @works[at].latest().original() }
+  claim @edition == old @edition + 1 and @present() == pages
 
   @edition += 1
   for at, page in pages {

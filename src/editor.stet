@@ -24,6 +24,14 @@ spec fn bends_little(poem: Page, nearest: Reading) -> Bool {
   poem.tally.cost <= nearest.liberties() + 6 and 4 * poem.tally.cost <= 5 * nearest.liberties()
 }
 
+spec fn is_fair_revision(now: Page, was: Page) -> Bool {
+  if was.original().char_list() returns line {
+    if search.nearest(line) returns nearest {
+      is_faithful(now, line) and bends_little(now, nearest)
+    }
+  }
+}
+
 fn edit_poem(manuscript: Str, themes: [Theme]) -> Page {
   // The footnotes give back exactly what was typed.
   claim result.original() == manuscript
@@ -44,6 +52,18 @@ fn edit_poem(manuscript: Str, themes: [Theme]) -> Page {
 }
 
 pub fn publish(edit works: Collection, manuscript: Str) -> List<Text> {
+  spec former = (old works).pages()
+  spec added = edit_poem(manuscript, theory.expected_themes(former))
+
+  // It adds one page, which was read for the themes that he expects, and keeps to the rules.
+  claim works.edition == old works.edition
+  claim works.present() == former + [added]
+  claim added.original() == manuscript and is_faithful(added, manuscript.char_list())
+  claim bends_little(added, search.nearest(manuscript.char_list()))
+
+  // That page is the one that's shown.
+  claim added.lines(former.size + 1).is_prefix_of(result)
+
   earlier = works.pages()
   poem = edit_poem(manuscript, theory.expected_themes(earlier))
   works.publish(poem)
@@ -60,10 +80,38 @@ pub fn publish(edit works: Collection, manuscript: Str) -> List<Text> {
 
 // Reads every manuscript again, and issues a new edition if any poem comes out differently.
 pub fn revise(edit works: Collection) -> List<Text> {
+  spec earlier = (old works).pages()
+  claim works.present().size == earlier.size
+
+  // Each poem is read for its own themes, and is replaced just if its verse comes out differently.
+  claim every at, was in earlier {
+    reread = edit_poem(was.original(), theory.in_hindsight(earlier)[at])
+    works.present()[at] == if reread.verse == was.verse { was } else { reread }
+  }
+
+  // A page that's replaced keeps to the rules, with its bend measured from the nearest reading.
+  claim every at, now in works.present() {
+    now == earlier[at] or is_fair_revision(now, earlier[at])
+  }
+
+  claim works.edition == old works.edition + if works.present() == earlier { 0 } else { 1 }
+
   former = works.pages()
   themes = theory.in_hindsight(former)
   var pages = copy former, changes = List<Text>()
   for at, was in former {
+    invariant pages.size == former.size
+    invariant every done, poem in pages {
+      poem == former[done] or is_fair_revision(poem, former[done])
+    }
+
+    invariant changes.is_empty() == (pages == former)
+    invariant pages[at..] == former[at..]
+    invariant every done in 0..at {
+      reread = edit_poem(former[done].original(), themes[done])
+      pages[done] == if reread.verse == former[done].verse { former[done] } else { reread }
+    }
+
     now = edit_poem(was.original(), themes[at])
     if now.verse == was.verse { continue }
     changes += ["", "No. {at + 1}. {now.title}"]
@@ -107,6 +155,10 @@ pub fn contents(works: Collection) -> List<Text> {
 }
 
 pub fn read(works: Collection, number: Int, wanted_edition: Int?) -> List<Text> {
+  claim if works.page(number, wanted_edition else works.edition) is some(poem) {
+    result == poem.lines(number)
+  }
+
   edition = wanted_edition else works.edition
   poem = works.page(number, edition) else return no_such_poem(number, edition)
   poem.lines(number)

@@ -18,3 +18,21 @@ test "through a career with several editions, every page stays as it was publish
 
   for (number, edition, poem) in published { expect works.page(number, edition) == poem }
 }
+
+test "a revision reads each poem for its own period's theme, and not for the last period's" {
+  set_time_limit(120s)
+  var works = Collection()
+  for line in ["asdfghjkl;", "mice", "moths", "o", "o", "o", "milk", "ham", "jam", "cod", "tuna"] {
+    _ = publish(edit works, line)
+  }
+
+  _ = publish(edit works, "asdfghjkl;")
+  expect career.periods(works.pages()).map(period => period.theme) == [:hunt, :hunger]
+  first = works.pages()[0]
+  announcement = revise(edit works)
+  pages = works.pages()
+  expect pages[0].motifs.count(motif => motif.theme == :hunt) > first.motifs.size
+  expect pages[11].verse != pages[0].verse
+  expect announcement.has("    was: {first.verse.join(" / ")}")
+  expect announcement.has("    now: {pages[0].verse.join(" / ")}")
+}
