@@ -4,6 +4,7 @@
 import cli
 import io
 import json
+import ./collection { Collection }
 import ./editor
 import ./request
 import ./shelf
@@ -14,6 +15,13 @@ data Options {
 }
 
 Options is cli.Cli { file as "FILE" }
+
+// A page gets into the collection only by the two functions that are proved to keep to the rules.
+claim never uses Collection.publish except [editor.publish]
+claim never uses Collection.reissue except [editor.revise]
+
+// Nothing else writes to a file, so every change is made in turn to the latest collection.
+claim never uses files except [files.read, shelf.change]
 
 fn say(lines: [Text]) {
   for line in lines { Console.print(line) }

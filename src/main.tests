@@ -1,8 +1,8 @@
 // These tests run the real main on a simulated machine.
 import ./mashing { mash, unquote }
 import server/scenarios {
-  becomes_true, start_command, CommandResult, check_all_or_nothing, check_concurrent, read_file,
-  run_command, write_file,
+  becomes_true, start_command, CommandResult, check_all_or_nothing, check_concurrent, main_host,
+  read_file, run_command, write_file,
 }
 
 fn with_tool(scene: fn()) { scenarios.run(main, autostart: false, scene) }
@@ -89,6 +89,51 @@ test "whatever fails, a poem is published whole or not at all" with scenarios {
   with_tool(() => {
     _ = session("milk\n")
     check_all_or_nothing("", input: "ham\n")
+  })
+}
+
+test "a poem that can't be saved isn't shown, and the session ends" with scenarios {
+  with_tool(() => {
+    _ = session("asdfghjkl;\nmice\nmoths")
+    saved = read_file("collected-works.json")
+    main_host().edit_disk((edit disk) => disk.free_bytes = 0)
+    outcome = run_command("", input: each("ham\n/works\n", "/revise\n/works\n"))
+    expect outcome.exit_code == 1
+      and outcome.stdout == ""
+      and outcome.stderr.starts_with("kitten: ")
+    expect read_file("collected-works.json") == saved
+  })
+}
+
+// The first release wrote this poem and revised it. Never bring the file up to date.
+const two_editions: [u8] = embed "two_editions.json"
+
+test "a collection from an earlier release is printed as it was published" with scenarios {
+  with_tool(() => {
+    write_file("collected-works.json", two_editions)
+    expect session("/read 1 1").starts_with("No. 1. Concerning the Hill\n\n    A¹ deft² hill;³\n")
+    expect session("/read 1").trim_end() == """
+      No. 1. Ode to the Gull
+
+          A¹ deft² gull;³
+          [Here the poet was called away.]
+
+       1. a] ‹a›
+          Exactly as typed. I had to sit down.
+       2. deft] ‹sdfg›
+          For ‹s› read d, one key away; the desk is known to slope. For ‹d› read e,
+          next door. Keats needed more help than this. For ‹g› read t, adjacent, and
+          hidden at the time by the tail.
+       3. gull] ‹hjkl;›
+          For ‹h› read g, a whisker's breadth away. For ‹j› read u, the key beside
+          it. No serious scholar disputes this. For ‹k› read l, which it touches.
+          The sense requires it.
+
+      Professor Dachshund, who merely counts keys, reads "a deft hill". He forgets
+      the poet's preoccupation with the hunt. I take 3 more liberties than he does.
+
+      10 characters: 4 kept, 6 corrected, 0 discarded. Liberties taken: 18.
+      """
   })
 }
 

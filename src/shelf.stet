@@ -10,6 +10,12 @@ pub fn load(path: Path) -> Collection {
 
 // Applies a change to the latest collection, and returns its announcement once that has been saved.
 pub fn change(path: Path, apply: readonly fn(edit Collection) -> List<Text>) -> List<Text> {
+  claim if succeeds {
+    any io.update(saved_to, _, _, _) returned _ { saved_to == path }
+  }
+
+  claim never uses files except [io.update]
+
   var announcement = List<Text>()
   io.update(path, contents => {
     var works = if contents is some(saved) {
