@@ -20,6 +20,25 @@ pub fn mash(seed: u64, size: Size) -> Text {
   line
 }
 
+// Types this many words from the vocabulary, with a slip at about one key in six.
+pub fn garble(seed: u64, words: Size) -> Text {
+  gaps = [" ", " ", " ", "", ", ", ". "]
+  var rng = random.new(seed), line = ""
+  for _ in 0..words {
+    word = lexicon.words[rng.below(lexicon.words.size)]
+    for key in (word.spelling + gaps[rng.below(gaps.size)]).chars {
+      match rng.below(18) {
+        0 => line.add("{key}{key}")
+        1 => line.add(mash(u64(rng.below(1000)), 1))
+        2 => line.add("{key}{mash(u64(rng.below(1000)), 2)}")
+        else => line.push_char(key)
+      }
+    }
+  }
+
+  line
+}
+
 // Returns pages that have these themes, and nothing else.
 pub fn pages_on(subjects: [List<Theme>]) -> List<Page> {
   subjects.map(themes => Page {

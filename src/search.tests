@@ -1,5 +1,5 @@
 import ./keyboard
-import ./mashing { mash }
+import ./mashing { garble, mash }
 
 fn read(line: Str) -> Text { nearest(line.char_list()).wording() }
 
@@ -58,7 +58,7 @@ test "so does a kitten's line, however hard a theme pulls" (seed: u64, theme: Th
   expect_sound(line, favoring(line, [theme], pull))
 }
 
-// The model has its own copy of README.md's price list, and tries every word on every stretch.
+// The models have their own copy of README.md's price list, and try every word on every stretch.
 fn price_to_discard(line: [Char], at: Int) -> Int {
   if at > 0 and keyboard.distance(line[at - 1], line[at]) == 0 { return 1 }
   for beside in [at - 1, at + 1] {
@@ -68,6 +68,19 @@ fn price_to_discard(line: [Char], at: Int) -> Int {
   if line[at] == ' ' { 5 } else { 8 }
 }
 
+fn price_to_read(typed: Char, letter: u8) -> Int {
+  max(4 * keyboard.distance(typed, Char(letter)) - 1, 0)
+}
+
+fn keep_lowest<K: Key + Plain, V: Ordered + Plain>(edit lowest: Map<K, V>, key: K?, value: V) {
+  edit known = lowest.get_or_insert(key else return, value)
+  if value < known { known = value }
+}
+
+// For stretches that begin at one place and end at each other, the price of each kind of word.
+type WordPrices = Map<(Int, Part, Sound), Int>
+
+// The first model tries every way to spell a word, so it's only for short lines.
 fn price_to_spell(line: [Char], from: Int, to: Int, letters: [u8]) -> Int {
   if from == to { return 0 }
   var prices = List<Int>()
@@ -76,59 +89,144 @@ fn price_to_spell(line: [Char], from: Int, to: Int, letters: [u8]) -> Int {
   }
 
   if letters.first() is some(letter) {
-    steps = keyboard.distance(line[from], Char(letter))
-    prices.push(max(4 * steps - 1, 0) + price_to_spell(line, from + 1, to, letters[1..]))
+    prices.push(
+      price_to_read(line[from], letter) + price_to_spell(line, from + 1, to, letters[1..])
+    )
   }
 
   prices.min() else panic("the word fits")
 }
 
-fn lower_price(edit prices: Map<State, Int>, state: State?, price: Int) {
-  edit known = prices.get_or_insert(state else return, price)
-  known = min(known, price)
+fn by_trial(line: [Char], from: Int) -> WordPrices {
+  var prices = WordPrices()
+  for word in lexicon.words {
+    for to in from + word.spelling.size..=line.size {
+      price = price_to_spell(line, from, to, word.spelling)
+      keep_lowest(edit prices, (to, word.part, word.sound()), price)
+    }
+  }
+
+  prices
 }
 
-fn lowest_price(line: [Char]) -> Int? {
-  var best = List.filled(line.size + 1, Map<State, Int>())
-  best[0][:start] = 0
-  for from, typed in line {
-    here = copy best[from]
-    for state, price in here {
-      lower_price(edit best[from + 1], state, price + price_to_discard(line, from))
-      if typed == ' ' and state != :start { lower_price(edit best[from + 1], state, price) }
-      if ".,;:!?".char_list().has(typed) {
-        lower_price(edit best[from + 1], state.after(:stop, :consonant), price)
+// The second fills in the usual table of edit distances, for each word in turn.
+fn by_table(line: [Char], from: Int) -> WordPrices {
+  impossible = 1_000_000
+  to_discard = List.filled_by(line.size, at => price_to_discard(line, at))
+  to_read = line.map(typed => List.filled_by(26, letter => price_to_read(typed, 'a' + u8(letter))))
+  var prices = WordPrices()
+  for (part, sound), words in lexicon.words.group_by(word => (word.part, word.sound())) {
+    var cheapest = List.filled(line.size, impossible)
+    for word in words {
+      letters = word.spelling.bytes
+
+      // The price of having spelled each number of letters.
+      var spelled = List.filled(letters.size + 1, impossible)
+      spelled[0] = 0
+      for at in from..line.size {
+        for done in reverse 0..letters.size {
+          if_read = spelled[done] + to_read[at][letters[done] - 'a']
+          spelled[done + 1] = min(if_read, spelled[done + 1] + to_discard[at])
+        }
+
+        spelled[0] += to_discard[at]
+        cheapest[at] = min(cheapest[at], spelled[letters.size])
       }
     }
 
-    for word in lexicon.words {
-      var entered = Map<State, Int>()
-      for state, price in here {
-        lower_price(edit entered, state.after(word.part, word.sound()), price)
+    for at, price in cheapest {
+      if price < impossible { prices[(at + 1, part, sound)] = price }
+    }
+  }
+
+  prices
+}
+
+// Returns the lowest price of any grammatical poem, and the fewest words at that price.
+fn best_poem(line: [Char], word_prices: fn([Char], Int) -> WordPrices) -> (Int, Int)? {
+  var best = List.filled(line.size + 1, Map<State, (Int, Int)>())
+  best[0][:start] = (0, 0)
+  for from, typed in line {
+    here = copy best[from]
+    offers = word_prices(line, from)
+    for state, (price, words) in here {
+      keep_lowest(edit best[from + 1], state, (price + price_to_discard(line, from), words))
+      if typed == ' ' and state != :start {
+        keep_lowest(edit best[from + 1], state, (price, words))
       }
 
-      for to in from + word.spelling.size..=line.size {
-        spelled = price_to_spell(line, from, to, word.spelling)
-        for state, price in entered { lower_price(edit best[to], state, price + spelled) }
+      if ".,;:!?".char_list().has(typed) {
+        keep_lowest(edit best[from + 1], state.after(:stop, :consonant), (price, words))
+      }
+
+      for (to, part, sound), spelled in offers {
+        keep_lowest(edit best[to], state.after(part, sound), (price + spelled, words + 1))
       }
     }
   }
 
   best[line.size]
-    .filter_map((state, price) => if state.is_final() { some(price) } else { none })
+    .filter_map((state, score) => if state.is_final() { some(score) } else { none })
     .min()
 }
 
-type ShortSize = Int where 1 <= it <= 9
+fn found_poem(line: [Char]) -> (Int, Int) {
+  found = nearest(line)
+  (found.cost(), found.words().size)
+}
 
-test "no grammatical poem is cheaper than the one that's found" (seed: u64, size: ShortSize) {
+type ShortSize = Int where 1 <= it <= 9
+type LongSize = Int where 10 <= it <= 60
+
+test "no grammatical poem is cheaper than the one that's found, or as cheap in fewer words" (
+  seed: u64,
+  size: ShortSize,
+) {
   set_time_limit(120s)
   line = mash(seed, size).char_list()
-  expect lowest_price(line) == nearest(line).cost()
+  expect best_poem(line, by_trial) == found_poem(line)
+  expect by_table(line, 0) == by_trial(line, 0)
 }
 
 test "nor is one for these longer lines" {
   set_time_limit(120s)
   line = each(" i gp;  wqe fo", "o, sdfkljs. k").char_list()
-  expect lowest_price(line) == nearest(line).cost()
+  expect best_poem(line, by_trial) == found_poem(line)
+}
+
+test "nor for a kitten's line of the usual length" (seed: u64, size: LongSize) {
+  set_time_limit(120s)
+  line = mash(seed, size).char_list()
+  expect best_poem(line, by_table) == found_poem(line)
+}
+
+test "nor for words that were badly typed" (seed: u64) {
+  set_time_limit(120s)
+  line = garble(seed, 7).char_list()
+  expect best_poem(line, by_table) == found_poem(line)
+}
+
+test "nor for a long nap, a key held inside a word, or many short words" {
+  set_time_limit(120s)
+  line = each(mash(1, 120), "the ca{"a".repeat(70)}t sleeps", "igo".repeat(20) + "k").char_list()
+  expect best_poem(line, by_table) == found_poem(line)
+}
+
+test "of two faultless readings, he takes the one with fewer words" {
+  adjective = each("lone", "new", "loud")
+  expect nearest("cats sit a {adjective} deer sat".char_list()).cost() == 0
+  expect read("catssita{adjective}deersat") == "cats sit a{adjective} deer sat"
+}
+
+test "the search has a route for every word, from every state that allows it" {
+  for source, state in states {
+    var offered = Map<Size, State>()
+    for route in routes.filter(route => route.sources.has(source)) {
+      for word in route.words { offered[word] = states[route.target] }
+    }
+
+    for index, word in lexicon.words {
+      expect offered.get(index) == state.after(word.part, word.sound())
+    }
+  }
 }
