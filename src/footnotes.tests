@@ -28,6 +28,13 @@ test "the footnotes rebuild the line, and defend every correction" (seed: u64) {
   }
 }
 
+test "a correction isn't passed off as nearer than it is" {
+  (typed, plea) = each(('s', Plea.neighbor), ('d', :reach), ('f', :conjecture), ('é', :foreign))
+  var editor = Advocate { mood: each(0..3) }
+  defense = editor.defend([Mark { typed, fate: :corrected('a') }])
+  expect arguments(plea).lines().any(argument => defense == "For ‹{typed}› read a, {argument}")
+}
+
 test "a quotation is safe to print, and reads back exactly" (typed: Text) {
   expect not quote(typed).char_list().any(symbol => symbol.is_unsafe_to_print())
   expect unquote(quote(typed)) == typed

@@ -48,8 +48,10 @@ test "a quotation keeps all its spaces, wherever the row ends" {
   }
 }
 
+fn page_for(line: Str) -> Page { Page(search.nearest(line.char_list()), none) }
+
 fn closing_row(line: Str) -> Text {
-  Page(search.nearest(line.char_list()), none).lines(1).last() else panic("a page isn't empty")
+  page_for(line).lines(1).last() else panic("a page isn't empty")
 }
 
 test "the tally counts each kind of discard, at its price" {
@@ -60,12 +62,27 @@ test "the tally counts each kind of discard, at its price" {
 
 test "the tally adds up to the line, and agrees with the printed footnotes" (seed: u64) {
   line = mash(seed, 30)
-  lines = Page(search.nearest(line.char_list()), none).lines(1)
+  lines = page_for(line).lines(1)
   admitted = printed_footnotes(lines).flat_map(note => admissions(note.defense))
   corrected = admitted.count(mark => mark.fate is :corrected(_))
   counts = "{30 - admitted.size} kept, {corrected} corrected, {admitted.size - corrected} discarded"
   liberties = admitted.sum(mark => mark.cost())
   expect lines.last() == "30 characters: {counts}. Liberties taken: {liberties}."
+}
+
+test "a page lists every word that has a theme" {
+  expect page_for("the cat saw mice and I eat ham near mice").motifs
+      .map(motif => "{motif.word}:{motif.theme.name}")
+    == ["mice:hunt", "eat:hunger", "ham:hunger", "mice:hunt"]
+}
+
+test "a page records how its line was typed" {
+  expect page_for("MILK").manner == :declamatory
+  expect page_for("Milk").manner == :classical
+  expect page_for("m8lk9").manner == :mathematical
+  expect page_for("miiiiilk").manner == :sustained
+  expect page_for("mnikjlk").manner == :broad
+  expect page_for("asdfghjkl;").manner == :experimental
 }
 
 test "a paragraph fills its rows, up to 78 columns" {

@@ -12,6 +12,27 @@ test "no theory corrects a faultless line" {
   expect verdict.chosen.wording() == "the cat sat on the mat"
 }
 
+test "he may go right up to the limit, and then says what it cost" {
+  verdict = judge("f,e6-[.".char_list(), [:hunt])
+  expect verdict.nearest.cost() == 24 and verdict.chosen.cost() == 30
+  expect verdict.confession([:love, :hunt])
+    == "Professor Dachshund, who merely counts keys, reads \"clay\". He forgets the poet's preoccupation with the hunt. I take 6 more liberties than he does."
+}
+
+test "he owns up to a theory even if it only broke a tie" {
+  verdict = judge("sA,-lww".char_list(), [:hunt])
+  expect verdict.chosen.wording() == "a mole" and verdict.chosen.cost() == verdict.nearest.cost()
+  confession = verdict.confession([:hunt]) else ""
+  expect confession.contains("reads \"walls\"") and confession.contains("no more liberties")
+}
+
+test "if a theory would take him too far, he settles for less of it" {
+  line = "00tg326tcf/[fxe".char_list()
+  verdict = judge(line, [:hunt])
+  expect search.favoring(line, [:hunt], 6).cost() > verdict.nearest.cost() + 6
+  expect verdict.nearest.wording() == "O the tree" and verdict.chosen.wording() == "O they flee"
+}
+
 test "a theory bends a reading only a little, and only toward itself" (seed: u64, theme: Theme) {
   line = mash(seed, 24).char_list()
   verdict = judge(line, [theme])
@@ -19,6 +40,13 @@ test "a theory bends a reading only a little, and only toward itself" (seed: u64
   expect 0 <= bend <= 6 and 4 * bend <= verdict.nearest.cost()
   expect verdict.chosen == verdict.nearest
     or evidence(verdict.chosen, [theme]).size > evidence(verdict.nearest, [theme]).size
+
+  rival = verdict.nearest.wording()
+  if verdict.confession([theme]) is some(text) {
+    expect verdict.chosen.wording() != rival and text.contains("reads \"{rival}\"")
+  } else {
+    expect verdict.chosen.wording() == rival
+  }
 }
 
 // Returns a career that has this many poems on each theme in turn.
