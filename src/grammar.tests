@@ -1,3 +1,5 @@
+import ./lexicon
+
 table part_of(word: Str) -> Part {
   "cat" or "owl"   => :noun(:singular)
   "cats" or "owls" => :noun(:plural)
@@ -69,4 +71,39 @@ test "what isn't English is refused" {
       "cats sleep . .",
     )
   )
+}
+
+// Says whether the editor's own vocabulary allows this poem, taking each word in any of its senses.
+fn could_write(poem: Str) -> Bool {
+  var reached: List<State> = [:start]
+  for spelling in poem.words() {
+    senses = lexicon.words.filter(word => word.spelling == spelling)
+    expect not senses.is_empty()
+    reached =
+      reached.flat_map(state => senses.filter_map(word => state.after(word.part, word.sound())))
+  }
+
+  reached.any(state => state.is_final())
+}
+
+fn allowed(opening: Str, endings: [Str]) -> Text {
+  endings.filter(ending => could_write("{opening} {ending}")).join(", ")
+}
+
+test "each subject takes just the verbs that agree with it" {
+  verbs = ["sit", "sits", "sat", "am sad", "is sad", "are sad", "was sad", "were sad", "be sad"]
+  expect allowed("i", verbs) == "sit, sat, am sad, was sad"
+  expect allowed(each("she", "the cat", "the milk"), verbs) == "sits, sat, is sad, was sad"
+  expect allowed(each("we", "you", "mice"), verbs) == "sit, sat, are sad, were sad"
+  expect allowed(each("i may", "she may", "mice may"), verbs) == "sit, be sad"
+}
+
+test "each determiner takes just the nouns that agree with it" {
+  nouns = ["cat", "owl", "cats", "oxen", "milk", "ink"]
+  expect allowed("", nouns) == "cats, oxen, milk, ink"
+  expect allowed("the", nouns) == "cat, owl, cats, oxen, milk, ink"
+  expect allowed("a", nouns) == "cat"
+  expect allowed("an", nouns) == "owl"
+  expect allowed(each("each", "a sad", "an old"), nouns) == "cat, owl"
+  expect allowed("these", nouns) == "cats, oxen"
 }

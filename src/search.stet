@@ -120,6 +120,9 @@ type Search {
 fn Search.new(line_size: Size, themes: [Theme], pull: Int) -> Search {
   claim result.typed.is_empty()
 
+  // One liberty outweighs all the words that the line could hold.
+  claim result.scale > line_size
+
   scale = line_size + 1
   word_scores = lexicon.words.map(word => {
     if word.theme is some(theme) and themes.has(theme) { -pull * scale } else { 1 }
