@@ -48,6 +48,12 @@ fn edit_poem(manuscript: Str, themes: [Theme]) -> Page {
   verdict = theory.judge(manuscript.char_list(), themes)
   poem = Page(verdict.chosen, verdict.confession(themes))
   proof utf8_back(poem.original(), manuscript)
+
+  // The tally counts the marks of the whole line, and not those of each piece.
+  prove if verdict.chosen.is_faultless() {
+    every mark in verdict.chosen.all_marks() { mark.fate is :kept }
+  }
+
   poem
 }
 
