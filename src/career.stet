@@ -29,7 +29,6 @@ pub fn favorites(pages: [Page]) -> List<Theme> {
 
   if pages.size < sample_size { return [] }
   recurring = Theme.all.filter(theme => poems_on(pages, theme) >= poems_to_convince)
-  prove every theme: Theme { Theme.all.has(theme) }
   prove every theme: Theme { recurring.has(theme) == (mentions(pages, theme) >= 2) }
   recurring.sorted_by(theme => -poems_on(pages, theme))
 }

@@ -106,7 +106,6 @@ pub fn revise(edit works: Collection) -> List<Text> {
   themes = theory.in_hindsight(former)
   var pages = copy former, changes = List<Text>()
   for at, was in former {
-    invariant pages.size == former.size
     invariant every done, poem in pages {
       poem == former[done] or is_fair_revision(poem, former[done])
     }

@@ -60,6 +60,7 @@ pub fn mark_up(line: [Char], plan: [Division]) -> Reading {
   strokes = marks.strokes(line)
   var pieces = List<Piece>(), at = 0
   for step, division in plan {
+    // `at` is where the plan has got to in the line.
     invariant at == plan[..step].sum(done => done.size) and 0 <= at <= line.size
     invariant pieces.flat_map(piece => piece.marks.map(mark => mark.typed)) == line[..at]
     invariant divides(plan[step..], line[at..])

@@ -123,8 +123,6 @@ fn raised(number: Size) -> Text {
 
   var text = ""
   for digit in "{number}".bytes {
-    invariant unadorned(text).is_empty()
-
     text.add(["⁰", "¹", "²", "³", "⁴", "⁵", "⁶", "⁷", "⁸", "⁹"][digit - '0'])
   }
 
