@@ -4,6 +4,7 @@
 - May the editor add a letter that nobody typed? The spec has only kept, corrected and discarded, so he may not.
 - How far is "a limited amount"? Here it's the cost of two slips to a neighboring key at most, and less on a line that needs little correction.
 - Who calls for a new edition? Here the user does, and the old editions can still be read.
+- Is the wrapping of a footnote part of a published poem? Here it isn't. The saved text never changes, but a later release may break its rows differently.
 - Which keyboard? Here it's US QWERTY.
 
 ## Rules that must always hold
@@ -28,4 +29,4 @@
 - A theory's reading is taken only if it has more words on those themes. If the words differ, the page gives the nearest reading too.
 - `/revise` rereads each poem for its own period's theme and the top favorite. The limit on bending is measured from the nearest reading, so editions can't drift. If no verse changes, there's no new edition.
 - New poems join the present edition. The career is worked out from that edition, so a revision may redraw the periods.
-- A collection that can't be read or saved ends the session with exit code 1. One that can't be read is never overwritten.
+- A collection that can't be read or saved ends the session with exit code 1. One that can't be read is never overwritten. That includes one with a page that quotes nothing, or that's from an edition that isn't out.

@@ -51,18 +51,28 @@ The nearest poem takes the fewest liberties, among those that his grammar (src/g
 | discard anything else | 8 |
 
 ## How sure it is
-**Proved**
-- Every character of a line is marked once, as kept, corrected or discarded, and the footnotes that he writes give back exactly that line.
-- Each letter of each word that he finds is a typed character, kept or corrected, in the order typed.
-- A theory adds at most 6 liberties, and at most a quarter, to the reading that he'd find without one. If that reading keeps every character, so does his.
-- Neither publishing nor a new edition changes or removes a page of an edition that's out, or adds one to an earlier edition.
+**Proved, of every page that he adds to the collection,** whether it's new or revised:
+- Every character of the line is marked once, as kept, corrected or discarded, and the footnotes give back exactly that line.
+- Each letter of the verse is a typed character, kept or corrected, in the order typed. He adds no words but his note that the poet was called away. Outside a word nothing is corrected, and only a space or one of `. , ; : ! ?` is kept.
+- Each footnote names every correction and every run of discards in the stretch that it quotes.
+- The tally counts those same marks, so it adds up to the length of the line, and its liberties are their prices.
+- Those liberties are at most 6 more, and at most a quarter more, than in the reading that he'd find with no theory. If that reading keeps every character, so does the page. The first three poems are published with no theory.
 
-**Checked on every call:** a reading follows his grammar, and a new edition has the same manuscripts as the last.
+**Also proved**
+- Neither publishing nor a new edition changes or removes a page of an edition that's out, or adds one to an earlier edition. `/revise` issues an edition just when a verse changes.
+- A theme is a favorite just when it's in two poems, of at least three. Periods begin at least four poems apart.
+- In a new line he doesn't look for the theme of any of the last four periods, apart from the present one until it has six poems. `/revise` reads each poem for just the top favorite and its own period's theme.
+- The rows that he prepares for a new poem, or for `/read`, have that page's verse and tally. A change to the collection is announced only after the call that saves it has succeeded.
+
+The proofs are about calls that return, so they don't show that every line gets a poem. They take as given the distances between keys, the excuse for each discard, and the reading with no theory. They stop at the text of a footnote, before it's wrapped, and at the collection in memory, before it's written.
+
+**Checked on every call:** a reading follows his grammar, and a new edition has the same manuscripts as the last. Each page in a file that's read has to quote a line, and be from an edition that's out. Nothing else about such a page is checked again.
 
 **Only tested**
-- That the reading with no theory is the nearest, at the prices above. It's compared with an exhaustive search on short lines.
-- That his grammar is English, and how he finds themes and periods.
-- The printed page, and that a reader can rebuild the line from it.
-- Saving and loading, through crashes, a failing disk and several sessions at once.
+- That every line gets a poem, and that the reading with no theory is the nearest, with ties going to the fewest words. It's compared with an exhaustive search on lines of up to 13 characters, and with a quicker model on drawn lines of up to 60 and fixed ones of up to 120. Both models use his keyboard, grammar and vocabulary, which have tests of their own.
+- The printed footnotes: that a reader can rebuild the line from them, and that they admit to just the changes that were made, in order.
+- The verse's capitals, punctuation and footnote numbers, the title, and the list of changes after `/revise`.
+- Which themes a page has, where a period opens, that he does look for a theme when he may, and that he owns up when a theory changes the words.
+- That what's printed is what he prepared, and saving and loading, through crashes, a failing disk, several sessions at once and a file from the first release.
 
 An ordinary line takes about a hundredth of a second. A nap of 100,000 characters takes about 35 seconds and 250 MB.
