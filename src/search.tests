@@ -16,6 +16,11 @@ test "a faultless line is left alone" {
   expect reading.marks().all(mark => mark.fate is :kept)
 }
 
+test "the plural of loch is lochs" {
+  expect read("the lochs sleep") == "the lochs sleep"
+  expect read("the loches sleep") == "the lochs sleep"
+}
+
 test "only a space or a stop is kept outside a word" {
   symbol = Char(u8(each(32..127)))
   found = nearest("i weep{symbol}".char_list())
