@@ -80,7 +80,7 @@ intransitive-past: woke shone
 
 [water]
 noun: sea pool pond lake river bath tub tap sink wave tide drop puddle storm cloud flood gulf
-noun: fjord isle reef eel frog duck ship pier sewer loch
+noun: fjord isle reef eel frog duck ship pier sewer loch/lochs
 mass: water rain fog mist dew snow hail sleet ice mud foam soap kelp
 adjective: wet damp dry cold cool icy deep soggy foggy
 intransitive: drip swim sink wade drift sail plop splash flow
