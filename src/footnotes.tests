@@ -44,3 +44,8 @@ test "a quotation can hold what looks like its own brackets" {
   expect quote("a\t›") == "‹a⟨U+0009⟩⟨U+203A⟩›"
   expect unquote(quote("‹⟨U+0041⟩›")) == "‹⟨U+0041⟩›"
 }
+
+test "a character that can't be seen, or that passes for a space, is quoted by its number" {
+  expect notes_on("mi\u{200b}lk")[0].defense.starts_with("I reject ‹⟨U+200B⟩›, ")
+  expect quote("a\u{a0}cat") == "‹a⟨U+00A0⟩cat›"
+}
