@@ -1,3 +1,4 @@
+import unicode
 import ./mashing { mash, unquote }
 import ./search
 
@@ -48,4 +49,22 @@ test "a quotation can hold what looks like its own brackets" {
 test "a character that can't be seen, or that passes for a space, is quoted by its number" {
   expect notes_on("mi\u{200b}lk")[0].defense.starts_with("I reject ‹⟨U+200B⟩›, ")
   expect quote("a\u{a0}cat") == "‹a⟨U+00A0⟩cat›"
+}
+
+// Spaces, controls, marks that sit on the character before, and whatever a font may leave out.
+test "a reader can see every character of a quotation, and tell it from a space" {
+  kind = each("White_Space", "Default_Ignorable_Code_Point", "Cc", "Mn", "Me")
+  ranges = unicode.property_ranges(kind) else panic("Unicode has this property")
+  for range in ranges.chunks(2) {
+    for code in range[0]..=range[1] {
+      typed = "{Char.of(u32(code)) else panic("it's a character")}"
+      expect quote(typed).trim_prefix("‹").starts_with(if typed == " " { " ›" } else { "⟨U+" })
+      expect unquote(quote(typed)) == typed
+    }
+  }
+}
+
+test "a character that can be seen is quoted as it is" {
+  typed = each("é", "£", "猫", "🐈", "⟩")
+  expect quote(typed) == "‹{typed}›"
 }

@@ -137,6 +137,17 @@ test "a collection from an earlier release is printed as it was published" with 
   })
 }
 
+// An earlier release left this poem's zero-width space bare. Never bring the file up to date.
+const bare_quotation: [u8] = embed "bare_quotation.json"
+
+test "so is a page that quotes an invisible character" with scenarios {
+  with_tool(() => {
+    write_file("collected-works.json", bare_quotation)
+    expect session("/read 1")
+      .contains(" 1. milk] ‹mi\u{200b}lk⟨U+0009⟩›\n    I reject ‹\u{200b}›, ")
+  })
+}
+
 test "a published poem can be listed, read again and rebuilt" with scenarios {
   with_tool(() => {
     expect session("/works") == "Nothing has been published. The world waits.\n\n"
