@@ -19,7 +19,7 @@
 - A capital counts as kept, and is printed as the verse needs. A run of kept spaces is printed as one gap.
 - A character that isn't on the keyboard is further away than any key. A line that isn't UTF-8 is refused, and the session goes on.
 - A line's ending, and a byte-order mark at the start of the input, aren't part of the line.
-- In a quotation, a control character or one of ‹ › ⟨ is written by its number, as in ⟨U+0009⟩. A quotation keeps all its spaces, and is never broken across rows.
+- In a quotation, a control character, one that's invisible or looks like a space, a combining accent, or one of ‹ › ⟨ is written by its number, as in ⟨U+0009⟩. A page that was published with one bare stays as it is. A quotation keeps all its spaces, and is never broken across rows.
 - A footnote names every character of its stretch that was corrected or discarded, in the order typed, with the reason.
 - Of equally near poems, he takes one with the fewest words, unless a theory prefers another.
 - A line is a command only if its first word is exactly one. With the wrong arguments it prints the help. A misspelled command is published.

@@ -1,9 +1,21 @@
 // The apparatus: a footnote for each word, which quotes what was typed and defends each change.
+import unicode
 import ./keyboard
 import ./marks { Mark }
 import ./reading { Reading }
 
 pub data Footnote { word: Text, source: Text, defense: Text }
+
+// Returns the quotation that heads the footnote. Earlier releases left hidden characters bare, as
+// the defense then shows, and such a page is still printed as it was published.
+pub fn Footnote.heading(self) -> Text {
+  var quoted = quote(@source)
+  for symbol in Set.of(@defense.char_list().filter(is_hidden)) {
+    quoted = quoted.replace(by_number(symbol), "{symbol}")
+  }
+
+  quoted
+}
 
 // Puts typed text between ‹ and ›. A character that a terminal would obey or hide is given by its
 // number, and so are the brackets themselves, so that a quotation can be read back in only one way.
@@ -15,8 +27,8 @@ pub fn quote(typed: Str) -> Text {
   for at, symbol in symbols {
     invariant quoted == "‹" + symbols[..at].flat_map(done => shown(done))
 
-    if symbol.is_unsafe_to_print() or symbol is '‹' | '›' | '⟨' {
-      quoted.add("⟨U+{Int(symbol).hex(4).upper_ascii()}⟩")
+    if symbol.is_unsafe_to_print() or is_hidden(symbol) or symbol is '‹' | '›' | '⟨' {
+      quoted.add(by_number(symbol))
     } else {
       quoted.push_char(symbol)
     }
@@ -25,10 +37,20 @@ pub fn quote(typed: Str) -> Text {
   quoted + "›"
 }
 
+// On a screen it takes no room, or passes for a plain space.
+fn is_hidden(symbol: Char) -> Bool {
+  unicode.char_width(symbol) == 0
+    or unicode.is_default_ignorable(symbol)
+    or (symbol.is_space() and symbol != ' ')
+}
+
+fn by_number(symbol: Char) -> Text { "⟨U+{Int(symbol).hex(4).upper_ascii()}⟩" }
+
 spec fn quotation(typed: [Char]) -> [u8] { "‹" + typed.flat_map(symbol => shown(symbol)) + "›" }
 
 spec fn shown(symbol: Char) -> [u8] {
-  is_plain = not symbol.is_unsafe_to_print() and symbol is not '‹' | '›' | '⟨'
+  is_plain =
+    not symbol.is_unsafe_to_print() and not is_hidden(symbol) and symbol is not '‹' | '›' | '⟨'
   if is_plain { "{symbol}" } else { "⟨U+{Int(symbol).hex(4).upper_ascii()}⟩" }
 }
 

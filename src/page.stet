@@ -112,7 +112,7 @@ pub fn Page.lines(self, number: Int) -> List<Text> {
   lines.push("")
   for at, note in @footnotes {
     // This line is never wrapped, since that would lose the quotation's spaces.
-    lines.push("{"{at + 1}".pad_start(2)}. {note.word}] {footnotes.quote(note.source)}")
+    lines.push("{"{at + 1}".pad_start(2)}. {note.word}] {note.heading()}")
     lines += paragraph(note.defense, indent: "    ")
   }
 
