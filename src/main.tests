@@ -81,6 +81,24 @@ test "so is one that has the right shape, but that he couldn't have written" wit
   })
 }
 
+test "so is one whose editions couldn't have come out that way" with scenarios {
+  with_tool(() => {
+    saved = two_editions.utf8_lossy()
+    damaged = each(
+      saved.replace(`"edition":2,"works"`, `"edition":9223372036854775807,"works"`),
+      saved.replace(`"edition":1,"page"`, `"edition":-1,"page"`),
+      saved.replace(`"edition":1,"page"`, `"edition":2,"page"`),
+      saved.replace(`"word":"gull","source":"hjkl;"`, `"word":"gull","source":"gull;"`),
+    )
+
+    write_file("collected-works.json", damaged)
+    outcome = run_command("", input: "/revise\n")
+    expect outcome.exit_code == 1 and outcome.stdout == ""
+    expect outcome.stderr.starts_with("kitten: the collection can't be read: ")
+    expect read_file("collected-works.json") == damaged
+  })
+}
+
 test "two kittens at once are published one after the other" with scenarios {
   with_tool(() => check_concurrent("", "", first_input: "milk\n", second_input: "ham\n"))
 }
