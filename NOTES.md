@@ -29,4 +29,4 @@
 - A theory's reading is taken only if it has more words on those themes. If the words differ, the page gives the nearest reading too.
 - `/revise` rereads each poem for its own period's theme and the top favorite. The limit on bending is measured from the nearest reading, so editions can't drift. If no verse changes, there's no new edition.
 - New poems join the present edition. The career is worked out from that edition, so a revision may redraw the periods.
-- A collection that can't be read or saved ends the session with exit code 1. One that can't be read is never overwritten. That includes one with a page that quotes nothing, or that's from an edition that isn't out.
+- A collection that can't be read or saved ends the session with exit code 1. One that can't be read is never overwritten. That includes one with a page that quotes nothing, with editions that he couldn't have issued in that order, or with two manuscripts for one poem.

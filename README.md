@@ -66,7 +66,7 @@ The nearest poem takes the fewest liberties, among those that his grammar (src/g
 
 The proofs are about calls that return, so they don't show that every line gets a poem. They take as given the distances between keys, the excuse for each discard, and the reading with no theory. They stop at the text of a footnote, before it's wrapped, and at the collection in memory, before it's written.
 
-**Checked on every call:** a reading follows his grammar, and a new edition has the same manuscripts as the last. Each page in a file that's read has to quote a line, and be from an edition that's out. Nothing else about such a page is checked again.
+**Checked on every call:** a reading follows his grammar, and a new edition has the same manuscripts as the last. In a file that's read, each page has to quote a line and be from an edition that's out, each poem's pages have to be in order and quote the same line, and each edition after the first has to revise a poem. A page's text and tally aren't checked again.
 
 **Only tested**
 - That every line gets a poem, and that the reading with no theory is the nearest, with ties going to the fewest words. It's compared with an exhaustive search on lines of up to 13 characters, and with a quicker model on drawn lines of up to 60 and fixed ones of up to 120. Both models use his keyboard, grammar and vocabulary, which have tests of their own.

@@ -9,10 +9,24 @@ data Printing { edition: Int, page: Page }
 data Work { printings: List<Printing> } where printings.size > 0
 
 pub type Collection { pub readonly edition: Int, works: List<Work> }
-  // Every page is from an edition that's out, and quotes a line. A file is tested for this.
+  // A file is tested for the first four of these claims.
+  // Every page is from an edition that's out, and quotes a line.
   claim every work in @works {
     every printing in work.printings {
-      printing.edition <= @edition and printing.page.has_manuscript()
+      1 <= printing.edition <= @edition and printing.page.has_manuscript()
+    }
+  }
+  // A poem's printings are from later and later editions.
+  claim every work in @works {
+    every at in 1..work.printings.size {
+      work.printings[at].edition > work.printings[at - 1].edition
+    }
+  }
+  // Editions count from 1, and each after the first revised some poem.
+  claim @edition >= 1
+  claim every edition in 1..@edition {
+    any work in @works {
+      any printing in work.printings[1..] { printing.edition - 1 == edition }
     }
   }
   // Whatever has appeared in an edition stays in that edition, exactly as it was.
@@ -31,6 +45,24 @@ pub type Collection { pub readonly edition: Int, works: List<Work> }
 pub Collection is Json { is_saved = true }
 
 pub fn Collection.new() -> Collection { Collection { edition: 1, works: [] } }
+
+// The printings of the poem with this number don't all quote the same line.
+pub data MixedManuscripts { number: Int }
+
+// Reads a saved collection. The manuscripts are compared here, since a claim that a file is tested
+// for can't build text.
+pub fn decode(saved: [u8]) -> Collection {
+  loaded = json.decode_saved<Collection>(saved)
+  for at, work in loaded.works {
+    for later in work.printings[1..] {
+      if later.page.original() != work.printings[0].page.original() {
+        fail MixedManuscripts { number: at + 1 }
+      }
+    }
+  }
+
+  loaded
+}
 
 // Returns a poem as it stands in an edition. Poems and editions are both numbered from 1.
 pub fn Collection.page(self, number: Int, edition: Int) -> Page? {
@@ -70,6 +102,7 @@ pub fn Collection.reissue(edit self, pages: [Page]) {
   require pages.size == @works.size
   require every poem in pages { poem.has_manuscript() }
   require every at, poem in pages { poem.original() == @works[at].latest().original() }
+  require any at, poem in pages { poem != @works[at].latest() }
   claim @edition == old @edition + 1 and @present() == pages
 
   @edition += 1

@@ -9,7 +9,7 @@ Unchecked is Json
 
 fn load(edition: Int, works: [Work]) -> Collection? {
   saved = json.encode(Unchecked { edition, works })
-  some(json.decode_saved<Collection>(saved)) catch _ { none }
+  some(decode(saved)) catch _ { none }
 }
 
 type Number = Int where -1 <= it <= 3

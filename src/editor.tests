@@ -13,7 +13,7 @@ test "through a career with several editions, every page stays as it was publish
       _ = publish(edit works, line)
     }
 
-    expect json.decode_saved<Collection>(json.encode(works)) == works
+    expect collection.decode(json.encode(works)) == works
     expect works.pages().map(poem => poem.original()) == manuscripts
     for at, poem in works.pages() { published.push((at + 1, works.edition, poem)) }
   }

@@ -61,6 +61,8 @@ fn main() -> u8 {
     return match e {
       io.Error(reason) => io.report(1, "kitten: {reason}")
       json.Error(reason) => io.report(1, "kitten: the collection can't be read: {reason}")
+      collection.MixedManuscripts(poem) =>
+        io.report(1, "kitten: the collection can't be read: No. {poem.number} has two manuscripts")
     }
   }
 

@@ -5,7 +5,7 @@ import ./collection { Collection }
 
 pub fn load(path: Path) -> Collection {
   saved = io.read(path) catch io.Error { reason: :missing, .. } { return Collection() }
-  json.decode_saved<Collection>(saved)
+  collection.decode(saved)
 }
 
 // Applies a change to the latest collection, and returns its announcement once that has been saved.
@@ -18,12 +18,7 @@ pub fn change(path: Path, apply: readonly fn(edit Collection) -> List<Text>) -> 
 
   var announcement = List<Text>()
   io.update(path, contents => {
-    var works = if contents is some(saved) {
-      json.decode_saved<Collection>(saved)
-    } else {
-      Collection()
-    }
-
+    var works = if contents is some(saved) { collection.decode(saved) } else { Collection() }
     announcement = apply(edit works)
     json.encode(works).into_bytes()
   })
