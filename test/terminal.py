@@ -1,6 +1,6 @@
 #!/usr/bin/env python3
 # Types at the built program, $PROGRAM, through a real terminal, whose limits a fake one lacks.
-import json, os, pty, select, time
+import json, os, pty, random, select, signal, termios, time
 
 
 class Session:
@@ -32,6 +32,9 @@ class Session:
         self.shown += more
         return bool(more)
 
+    def is_in_normal_mode(self):
+        return bool(termios.tcgetattr(self.terminal)[3] & termios.ICANON)
+
     def manuscripts(self):
         pages = [work["printings"][0]["page"] for work in json.load(open(self.file))["works"]]
         return ["".join(note["source"] for note in page["footnotes"]) for page in pages]
@@ -44,5 +47,29 @@ def expect_published(name, lines):
     assert published == lines, f"{name}: typed {[*map(len, lines)]}, got {[*map(len, published)]}"
 
 
+# The usual keys edit a line. It's shown as it's typed, and so is its poem, each row at the margin.
+session = Session("editing")
+session.type("dog\x15hot mice \x17milx\x7fk", until="k")
+session.type("\r", until="Liberties")
+assert session.type("\x04") == 0 and session.manuscripts() == ["hot milk"]
+assert session.shown.count(b"\n") == session.shown.count(b"\r\n") and session.is_in_normal_mode()
+
+# Ctrl-C and other signals end the session, and the unfinished line isn't published.
+for kind in [signal.SIGINT, signal.SIGTERM]:
+    session = Session(kind.name)
+    session.type("milk\rham", until="Liberties")
+    if kind == signal.SIGTERM:
+        os.kill(session.pid, kind)
+    assert session.type("\x03" if kind == signal.SIGINT else "") == -kind
+    assert session.manuscripts() == ["milk"] and session.is_in_normal_mode()
+
 # A kitten lies on a key for three minutes, and then finishes the line.
 expect_published("nap", ["the cat sleep" + "s" * 5400 + " on me"])
+
+# Whatever their lengths, lines arrive whole, even those that are typed while he's still thinking.
+keys = [chr(code) for code in range(32, 127)] + [*"\té£猫🐈"]
+for seed in range(3):
+    draw = random.Random(seed)
+    sizes = [draw.randrange(1, limit) for limit in [100, 2000, 8000, 12000]]
+    draw.shuffle(sizes)
+    expect_published(f"seed{seed}", ["k" + "".join(draw.choices(keys, k=size)) for size in sizes])
