@@ -5,6 +5,7 @@
 - How far is "a limited amount"? Here it's the cost of two slips to a neighboring key at most, and less on a line that needs little correction.
 - Who calls for a new edition? Here the user does, and the old editions can still be read.
 - Is the wrapping of a footnote part of a published poem? Here it isn't. The saved text never changes, but a later release may break its rows differently.
+- Must a typed line arrive whole even when the output goes to a file or a pipe, as in `kitten | tee log`? Here the terminal then edits the line itself, and silently drops what's past its limit (4,095 bytes on Linux, about 1,000 on a Mac). He could take the keys there too, but another program's output would lose its margin.
 - Which keyboard? Here it's US QWERTY.
 
 ## Rules that must always hold
@@ -18,7 +19,8 @@
 ## Other rules
 - A capital counts as kept, and is printed as the verse needs. A run of kept spaces is printed as one gap.
 - A character that isn't on the keyboard is further away than any key. A line that isn't UTF-8 is refused, and the session goes on.
-- A line's ending, and a byte-order mark at the start of the input, aren't part of the line.
+- A line's ending, and a byte-order mark at the start of piped input, aren't part of the line.
+- At a terminal a line may be of any length. Backspace, Ctrl-W and Ctrl-U take back a character, a word and the line, and what's taken back wasn't typed. Ctrl-D or Ctrl-@ leaves on an empty line, and Ctrl-D does nothing elsewhere. Ctrl-C or Ctrl-\ ends the session and Ctrl-Z suspends it, once he has answered the lines before it. Any other key is part of the line.
 - In a quotation, a control character, one that's invisible or looks like a space, a combining accent, or one of ‹ › ⟨ is written by its number, as in ⟨U+0009⟩. A page that was published with one bare stays as it is. A quotation keeps all its spaces, and is never broken across rows.
 - A footnote names every character of its stretch that was corrected or discarded, in the order typed, with the reason.
 - Of equally near poems, he takes one with the fewest words, unless a theory prefers another.

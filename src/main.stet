@@ -4,7 +4,9 @@
 import cli
 import io
 import json
+import system
 import ./collection { Collection }
+import ./dialogue
 import ./editor
 import ./request
 import ./shelf
@@ -23,35 +25,26 @@ claim never uses Collection.reissue except [editor.revise]
 // Nothing else writes to a file, so every change is made in turn to the latest collection.
 claim never uses files except [files.read, shelf.change]
 
-fn say(lines: [Text]) {
-  for line in lines { Console.print(line) }
-  Console.print("")
+// Returns the rows to print, or none if it's time to leave.
+fn answer(path: Path, typed: [u8]) -> List<Text>? {
+  line = typed.utf8() else return ["That line isn't UTF-8, and even I cannot read it."]
+  match request.parse(line) {
+    :nothing => []
+    :quit => none
+    :help => [request.help]
+    :publish => shelf.change(path, (edit works) => editor.publish(edit works, line))
+    :contents => editor.contents(shelf.load(path))
+    :career => editor.essay(shelf.load(path))
+    :revise => shelf.change(path, editor.revise)
+    :read(number, edition) => editor.read(shelf.load(path), number, edition)
+    :original(number) => editor.original(shelf.load(path), number)
+  }
 }
 
 fn converse(path: Path) {
   // A damaged collection is reported now, before a poem can be wasted on it.
   _ = shelf.load(path)
-  if Terminal.is_terminal(:input) { say(["THE KITTEN'S COLLECTED WORKS", "", request.help]) }
-
-  var input = io.stdin()
-  while input.read_line() is some(typed) {
-    line = typed.utf8() else {
-      say(["That line isn't UTF-8, and even I cannot read it."])
-      continue
-    }
-
-    match request.parse(line) {
-      :nothing => {}
-      :quit => return
-      :help => say([request.help])
-      :publish => say(shelf.change(path, (edit works) => editor.publish(edit works, line)))
-      :contents => say(editor.contents(shelf.load(path)))
-      :career => say(editor.essay(shelf.load(path)))
-      :revise => say(shelf.change(path, editor.revise))
-      :read(number, edition) => say(editor.read(shelf.load(path), number, edition))
-      :original(number) => say(editor.original(shelf.load(path), number))
-    }
-  }
+  dialogue.hold(["THE KITTEN'S COLLECTED WORKS", "", request.help], typed => answer(path, typed))
 }
 
 fn main() -> u8 {
@@ -60,6 +53,7 @@ fn main() -> u8 {
   converse(path) catch e {
     return match e {
       io.Error(reason) => io.report(1, "kitten: {reason}")
+      system.FsError(reason) => io.report(1, "kitten: the terminal can't be set up: {reason}")
       json.Error(reason) => io.report(1, "kitten: the collection can't be read: {reason}")
       collection.MixedManuscripts(poem) =>
         io.report(1, "kitten: the collection can't be read: No. {poem.number} has two manuscripts")

@@ -1,0 +1,33 @@
+// Returns the line that Enter submits after these keys, and all that they showed.
+fn enter(keys: Str) -> (Text, Text) {
+  var draft = Draft(), screen = List<u8>()
+  for key in keys.bytes {
+    :echo(more) = draft.press(key) else panic("the line goes on")
+    screen += more
+  }
+
+  :submit(line) = draft.press('\r') else panic("Enter submits it")
+  (line.utf8_lossy(), screen.utf8_lossy().replace("\u{8} \u{8}", "<"))
+}
+
+test "a control character is part of the line, and is shown safely" {
+  expect enter("a\t\u{1b}[A\u{0}") == ("a\t\u{1b}[A\u{0}", "a^I^[[A^@")
+}
+
+test "Backspace takes back one character, and the columns that it filled" {
+  backspace_key = each("\u{7f}", "\u{8}")
+  (typed, screen) = each(("x", "x<"), ("é", "é<"), ("猫", "猫<<"), ("\t", "^I<<"))
+  expect enter("{backspace_key}a{typed}{backspace_key}b") == ("ab", "a{screen}b")
+}
+
+test "Ctrl-W takes back a word, and Ctrl-U the line" {
+  expect enter("a cat  \u{17}") == ("a ", "a cat  <<<<<")
+  expect enter("cat\u{17}\u{17}") == ("", "cat<<<")
+  expect enter("a cat\u{15}o") == ("o", "a cat<<<<<o")
+}
+
+test "Ctrl-D leaves only on an empty line" {
+  var draft = Draft()
+  expect draft.press(each(ctrl_d, early_ctrl_d)) == :leave
+  expect enter("mi\u{4}lk") == ("milk", "milk")
+}
