@@ -32,6 +32,15 @@ spec fn is_fair_revision(now: Page, was: Page) -> Bool {
   }
 }
 
+// Every page that was out can still be read, and an edition that's been replaced gains none.
+spec fn keeps_editions(now: Collection, was: Collection) -> Bool {
+  every number: Int, edition: Int {
+    if was.page(number, edition) is not none or edition < now.edition {
+      now.page(number, edition) == was.page(number, edition)
+    }
+  }
+}
+
 fn edit_poem(manuscript: Str, themes: [Theme]) -> Page {
   // The footnotes give back exactly what was typed.
   claim result.original() == manuscript
@@ -62,7 +71,7 @@ pub fn publish(edit works: Collection, manuscript: Str) -> List<Text> {
   spec added = edit_poem(manuscript, theory.expected_themes(former))
 
   // It adds one page, which was read for the themes that he expects, and keeps to the rules.
-  claim works.edition == old works.edition
+  claim works.edition == old works.edition and keeps_editions(works, old works)
   claim works.present() == former + [added]
   claim added.original() == manuscript and is_faithful(added, manuscript.char_list())
   claim bends_little(added, search.nearest(manuscript.char_list()))
@@ -87,7 +96,7 @@ pub fn publish(edit works: Collection, manuscript: Str) -> List<Text> {
 // Reads every manuscript again, and issues a new edition if any poem comes out differently.
 pub fn revise(edit works: Collection) -> List<Text> {
   spec earlier = (old works).pages()
-  claim works.present().size == earlier.size
+  claim works.present().size == earlier.size and keeps_editions(works, old works)
 
   // Each poem is read for its own themes, and is replaced just if its verse comes out differently.
   claim every at, was in earlier {
