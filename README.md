@@ -61,7 +61,8 @@ The nearest poem takes the fewest liberties, among those that his grammar (src/g
 **Also proved**
 - Neither publishing nor a new edition changes or removes a page of an edition that's out, or adds one to an earlier edition. `/revise` issues an edition just when a verse changes.
 - A theme is a favorite just when it's in two poems, of at least three. Periods begin at least four poems apart.
-- In a new line he doesn't look for the theme of any of the last four periods, apart from the present one until it has six poems. `/revise` reads each poem for just the top favorite and its own period's theme.
+- He leaves the reading with no theory only for one that has more words on the themes that he's looking for.
+- In a new line he looks only for favorites and the present period's theme. He doesn't look for the theme of any of the last four periods, apart from the present one until it has six poems. `/revise` reads each poem for just the top favorite and its own period's theme.
 - The rows that he prepares for a new poem, or for `/read`, have that page's verse and tally. A change to the collection is announced only after the call that saves it has succeeded.
 
 The proofs are about calls that return, so they don't show that every line gets a poem. They take as given the distances between keys, the excuse for each discard, and the reading with no theory. They stop at the text of a footnote, before it's wrapped, and at the collection in memory, before it's written.

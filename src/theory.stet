@@ -25,6 +25,11 @@ pub fn expected_themes(pages: [Page]) -> List<Theme> {
     }
   }
 
+  // He only looks for a favorite, or for the theme of the present period.
+  claim every theme in result {
+    career.favorites(pages).has(theme) or career.periods(pages).last()?.theme == theme
+  }
+
   periods = career.periods(pages)
   var themes = List<Theme>()
   if periods.last() is some(present) and pages.size < present.start + poems_until_bored {
@@ -90,6 +95,10 @@ pub fn judge(line: [Char], themes: [Theme]) -> Verdict {
   claim result.chosen.cost() <= result.nearest.cost() + 6
   claim 4 * result.chosen.cost() <= 5 * result.nearest.cost()
 
+  // He leaves the nearest reading only for one that has more words on his themes.
+  claim result.chosen == result.nearest
+    or words_on(result.chosen, themes) > words_on(result.nearest, themes)
+
   // Someone who types a faultless line is never corrected for the sake of a theory.
   claim if result.nearest.is_faultless() { result.chosen.is_faultless() }
 
@@ -109,9 +118,24 @@ pub fn judge(line: [Char], themes: [Theme]) -> Verdict {
   Verdict { chosen: nearest, nearest }
 }
 
+spec fn words_on(reading: Reading, themes: [Theme]) -> Int {
+  reading.words().count(word => word.theme is some(theme) and themes.has(theme))
+}
+
 // Returns the theme of each word that bears his theory out.
 fn evidence(reading: Reading, themes: [Theme]) -> List<Theme> {
-  reading.words().filter_map(word => word.theme).filter(theme => themes.has(theme))
+  claim result.size == words_on(reading, themes)
+
+  words = reading.words()
+  proof themes_count_words(words, themes)
+  words.filter_map(word => word.theme).filter(theme => themes.has(theme))
+}
+
+proof fn themes_count_words(words: [lexicon.Word], themes: [Theme]) {
+  claim words.filter_map(word => word.theme).filter(theme => themes.has(theme)).size
+    == words.count(word => word.theme is some(theme) and themes.has(theme))
+
+  if words.size > 0 { themes_count_words(words[..words.size - 1], themes) }
 }
 
 // He owns up whenever a theory has changed the words.
