@@ -6,6 +6,9 @@
 - Who calls for a new edition? Here the user does, and the old editions can still be read.
 - Is the wrapping of a footnote part of a published poem? Here it isn't. The saved text never changes, but a later release may break its rows differently.
 - Must a typed line arrive whole even when the output goes to a file or a pipe, as in `kitten | tee log`? Here the terminal then edits the line itself, and silently drops what's past its limit (4,095 bytes on Linux, about 1,000 on a Mac). He could take the keys there too, but another program's output would lose its margin.
+- How good must his English be? Here it's whatever his grammar allows, which includes "I did be sad", "I am mere" and "the milk is indoor". Ruling those out would take more kinds of word, or fewer words.
+- Are collections passed between people who don't trust each other? Here they aren't, so a page's text is printed as the file has it, even if someone has put terminal codes in it.
+- Should one kitten's nap hold up another? Here a poem is read in the light of all those before it, so a second session on the same file waits until he has finished.
 - Which keyboard? Here it's US QWERTY.
 
 ## Rules that must always hold

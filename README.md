@@ -54,7 +54,7 @@ The nearest poem takes the fewest liberties, among those that his grammar (src/g
 **Proved, of every page that he adds to the collection,** whether it's new or revised:
 - Every character of the line is marked once, as kept, corrected or discarded, and the footnotes give back exactly that line.
 - Each letter of the verse is a typed character, kept or corrected, in the order typed. He adds no words but his note that the poet was called away. Outside a word nothing is corrected, and only a space or one of `. , ; : ! ?` is kept.
-- Each footnote names every correction and every run of discards in the stretch that it quotes.
+- Each footnote names every correction and every run of discards in the stretch that it quotes. That it names one as often as it was made is only tested.
 - The tally counts those same marks, so it adds up to the length of the line, and its liberties are their prices.
 - Those liberties are at most 6 more, and at most a quarter more, than in the reading that he'd find with no theory. If that reading keeps every character, so does the page. The first three poems are published with no theory.
 
@@ -65,13 +65,13 @@ The nearest poem takes the fewest liberties, among those that his grammar (src/g
 - In a new line he looks only for favorites and the present period's theme. He doesn't look for the theme of any of the last four periods, apart from the present one until it has six poems. `/revise` reads each poem for just the top favorite and its own period's theme.
 - The rows that he prepares for a new poem, or for `/read`, have that page's verse and tally. A change to the collection is announced only after the call that saves it has succeeded.
 
-The proofs are about calls that return, so they don't show that every line gets a poem. They take as given the distances between keys, the excuse for each discard, and the reading with no theory. They stop at the text of a footnote, before it's wrapped, and at the collection in memory, before it's written.
+The proofs are about calls that return, so they don't show that every line gets a poem. They take as given the line that was read, the distances between keys, the excuse for each discard, which characters can be seen, and the reading with no theory. They stop at the text of a footnote, before it's wrapped, and at the collection in memory, before it's written.
 
 **Checked on every call:** a reading follows his grammar, and a new edition has the same manuscripts as the last. In a file that's read, each page has to quote a line and be from an edition that's out, each poem's pages have to be in order and quote the same line, and each edition after the first has to revise a poem. A page's text and tally aren't checked again.
 
 **Only tested**
 - That every line gets a poem, and that the reading with no theory is the nearest, with ties going to the fewest words. It's compared with an exhaustive search on lines of up to 13 characters, and with a quicker model on drawn lines of up to 60 and fixed ones of up to 120. Both models use his keyboard, grammar and vocabulary, which have tests of their own.
-- The printed footnotes: that a reader can rebuild the line from them, and that they admit to just the changes that were made, in order.
+- The printed footnotes: that a reader can see each character and rebuild the line from them, and that they admit to just the changes that were made, in order.
 - The verse's capitals, punctuation and footnote numbers, the title, and the list of changes after `/revise`.
 - Which themes a page has, where a period opens, that he does look for a theme when he may, and that he owns up when a theory changes the words.
 - That a line typed at a terminal reaches him whole, and what the editing keys do.
