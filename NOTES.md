@@ -23,7 +23,7 @@
 - A capital counts as kept, and is printed as the verse needs. A run of kept spaces is printed as one gap.
 - A character that isn't on the keyboard is further away than any key. A line that isn't UTF-8 is refused, and the session goes on.
 - A line's ending, and a byte-order mark at the start of piped input, aren't part of the line.
-- At a terminal a line may be of any length. Backspace, Ctrl-W and Ctrl-U take back a character, a word and the line, and what's taken back wasn't typed. Ctrl-D or Ctrl-@ leaves on an empty line, and Ctrl-D does nothing elsewhere. Ctrl-C or Ctrl-\ ends the session and Ctrl-Z suspends it, once he has answered the lines before it. Any other key is part of the line.
+- At a terminal a line may be of any length. Backspace, Ctrl-W and Ctrl-U take back a character, a word and the line, and what's taken back wasn't typed. Ctrl-D or Ctrl-@ leaves on an empty line, and Ctrl-D does nothing elsewhere. Ctrl-C or Ctrl-\ ends the session and Ctrl-Z suspends it, once he has answered the lines before it. After `fg`, the line that I was typing is still there. Any other key is part of the line.
 - In a quotation, a control character, one that's invisible or looks like a space, a combining accent, or one of ‹ › ⟨ is written by its number, as in ⟨U+0009⟩. A page that was published with one bare stays as it is. A quotation keeps all its spaces, and is never broken across rows.
 - A footnote names every character of its stretch that was corrected or discarded, in the order typed, with the reason.
 - Of equally near poems, he takes one with the fewest words, unless a theory prefers another.

@@ -74,7 +74,7 @@ The proofs are about calls that return, so they don't show that every line gets 
 - The printed footnotes: that a reader can see each character and rebuild the line from them, and that they admit to just the changes that were made, in order.
 - The verse's capitals, punctuation and footnote numbers, the title, and the list of changes after `/revise`.
 - Which themes a page has, where a period opens, that he does look for a theme when he may, and that he owns up when a theory changes the words.
-- That a line typed at a terminal reaches him whole, and what the editing keys do.
+- That a line typed at a terminal reaches him whole, what the editing keys do, and that the line is still there after Ctrl-Z and `fg`.
 - That what's printed is what he prepared, and saving and loading, through crashes, a failing disk, several sessions at once and a file from the first release.
 
 An ordinary line takes about a hundredth of a second. A nap of 100,000 characters takes about 35 seconds and 250 MB.

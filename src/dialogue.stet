@@ -29,6 +29,9 @@ fn by_lines<E>(greeting: [Text], answer: fn([u8]) -> List<Text>? fails E) {
 
 // Returns true if it was ended by Ctrl-C.
 fn by_keys<E>(screen: Screen, greeting: [Text], answer: fn([u8]) -> List<Text>? fails E) -> Bool {
+  // One draft lasts the whole session.
+  claim Draft.new.calls.size <= 1
+
   print(greeting, ending: "\r")
   var line = Draft()
   loop {

@@ -32,6 +32,9 @@ pub fn Draft.press(edit self, key: u8) -> Action {
   claim (result is :submit(_)) == (key is '\r' | '\n')
   claim if result is :submit(line) { line == old @typed and @typed.is_empty() }
 
+  // Ctrl-Z suspends the session, and leaves the line as it was.
+  claim if key == 26 { result is :suspend and @typed == old @typed }
+
   match key {
     '\r' | '\n' => :submit(replace(edit @typed, []))
     draft.ctrl_d | draft.early_ctrl_d if @typed.is_empty() => :leave

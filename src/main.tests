@@ -203,6 +203,18 @@ test "at a terminal, he introduces himself and answers each line as it comes" wi
   })
 }
 
+test "the line that I was typing is still there after Ctrl-Z" with scenarios {
+  with_tool(() => {
+    process = start_command("", has_terminal: true)
+    expect becomes_true(1s, () => process.stdout().contains("/quit"))
+    process.type_text("the cat sl\u{1a}")
+    expect becomes_true(1s, () => process.terminal_output().count("the cat sl") == 2)
+    process.type_text("eeps\r/quit\r")
+    expect process.wait_for_exit(1s) == 0
+    expect session("/original 1") == "‹the cat sleeps›\n\n"
+  })
+}
+
 test "he announces a period, and argues for it" with scenarios {
   with_tool(() => {
     expect session("milk\nham\n/career").contains("I have no theory yet.")

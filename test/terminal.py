@@ -3,14 +3,13 @@
 import json, os, pty, random, select, signal, termios, time
 
 
-class Session:
-    def __init__(self, name):
-        self.file, self.shown = f"{name}.json", b""
+class Terminal:
+    def __init__(self, command):
+        self.shown = b""
         self.pid, self.terminal = pty.fork()
         if self.pid == 0:
-            os.execv(os.environ["PROGRAM"], ["kitten", self.file])
+            os.execve(command[0], command, {**os.environ, "PS1": "ready> ", "ENV": ""})
         os.set_blocking(self.terminal, False)
-        self.type("", until="as Ctrl-D does")
 
     # Types as fast as the terminal allows, and then waits for some text, or for the session to end.
     def type(self, text, until=None):
@@ -34,6 +33,13 @@ class Session:
 
     def is_in_normal_mode(self):
         return bool(termios.tcgetattr(self.terminal)[3] & termios.ICANON)
+
+
+class Session(Terminal):
+    def __init__(self, name):
+        self.file = f"{name}.json"
+        super().__init__([os.environ["PROGRAM"], self.file])
+        self.type("", until="as Ctrl-D does")
 
     def manuscripts(self):
         pages = [work["printings"][0]["page"] for work in json.load(open(self.file))["works"]]
@@ -62,6 +68,18 @@ for kind in [signal.SIGINT, signal.SIGTERM]:
         os.kill(session.pid, kind)
     assert session.type("\x03" if kind == signal.SIGINT else "") == -kind
     assert session.manuscripts() == ["milk"] and session.is_in_normal_mode()
+
+# Ctrl-Z gives the terminal back to the shell, and after `fg` the line is still there.
+shell = Terminal(["/bin/sh", "-i"])
+shell.type("", until="ready> ")
+shell.type('"$PROGRAM" suspended.json\r', until="as Ctrl-D does")
+shell.type("the cat sl\x1a", until="ready> ")
+shell.type("echo $((6 * 7))\r", until="42")
+shell.type("fg\r", until="the cat sl")
+shell.type("eeps\r", until="Liberties")
+shell.type("/original 1\r", until="‹the cat sleeps›")
+shell.type("/quit\r", until="ready> ")
+assert shell.type("exit\r") == 0
 
 # A kitten lies on a key for three minutes, and then finishes the line.
 expect_published("nap", ["the cat sleep" + "s" * 5400 + " on me"])
