@@ -1,15 +1,22 @@
 #!/usr/bin/env python3
 # Types at the built program, $PROGRAM, through a real terminal, whose limits a fake one lacks.
-import json, os, pty, random, select, signal, termios, time
+import fcntl, json, os, random, select, signal, subprocess, termios, time
+
+PROGRAM = os.environ["PROGRAM"]
 
 
 class Terminal:
-    def __init__(self, command):
+    def __init__(self):
         self.shown = b""
-        self.pid, self.terminal = pty.fork()
-        if self.pid == 0:
-            os.execve(command[0], command, {**os.environ, "PS1": "ready> ", "ENV": ""})
+        self.terminal, self.device = os.openpty()
         os.set_blocking(self.terminal, False)
+
+    def start(self, command, output=None):
+        self.process = subprocess.Popen(
+            command, stdin=self.device, stdout=output or self.device, stderr=self.device,
+            env={**os.environ, "PS1": "ready> ", "ENV": ""}, start_new_session=True,
+            preexec_fn=lambda: fcntl.ioctl(0, termios.TIOCSCTTY, 0))
+        os.close(self.device)
 
     # Types as fast as the terminal allows, and then waits for some text, or for the session to end.
     def type(self, text, until=None):
@@ -21,7 +28,7 @@ class Terminal:
                 keys = keys[os.write(self.terminal, keys):]
             if can_read and not self.read():
                 assert not until, f"he left after {self.shown[-300:]}"
-                return os.waitstatus_to_exitcode(os.waitpid(self.pid, 0)[1])
+                return self.process.wait()
 
     def read(self):
         try:
@@ -35,10 +42,17 @@ class Terminal:
         return bool(termios.tcgetattr(self.terminal)[3] & termios.ICANON)
 
 
+# The output goes to the "screen", or through "tee" to both the screen and a log.
 class Session(Terminal):
-    def __init__(self, name):
-        self.file = f"{name}.json"
-        super().__init__([os.environ["PROGRAM"], self.file])
+    def __init__(self, name, output="screen"):
+        super().__init__()
+        self.file, self.log = f"{name}-{output}.json", f"{name}-{output}.log"
+        if output == "screen":
+            self.start([PROGRAM, self.file])
+        else:
+            tee = subprocess.Popen(["tee", self.log], stdin=subprocess.PIPE, stdout=self.device)
+            with tee.stdin as pipe:
+                self.start([PROGRAM, self.file], pipe)
         self.type("", until="as Ctrl-D does")
 
     def manuscripts(self):
@@ -46,8 +60,8 @@ class Session(Terminal):
         return ["".join(note["source"] for note in page["footnotes"]) for page in pages]
 
 
-def expect_published(name, lines):
-    session = Session(name)
+def expect_published(name, lines, output="screen"):
+    session = Session(name, output)
     assert session.type("".join(line + "\r" for line in lines) + "/quit\r") == 0
     published = session.manuscripts()
     assert published == lines, f"{name}: typed {[*map(len, lines)]}, got {[*map(len, published)]}"
@@ -65,12 +79,13 @@ for kind in [signal.SIGINT, signal.SIGTERM]:
     session = Session(kind.name)
     session.type("milk\rham", until="Liberties")
     if kind == signal.SIGTERM:
-        os.kill(session.pid, kind)
+        session.process.send_signal(kind)
     assert session.type("\x03" if kind == signal.SIGINT else "") == -kind
     assert session.manuscripts() == ["milk"] and session.is_in_normal_mode()
 
 # Ctrl-Z gives the terminal back to the shell, and after `fg` the line is still there.
-shell = Terminal(["/bin/sh", "-i"])
+shell = Terminal()
+shell.start(["/bin/sh", "-i"])
 shell.type("", until="ready> ")
 shell.type('"$PROGRAM" suspended.json\r', until="as Ctrl-D does")
 shell.type("the cat sl\x1a", until="ready> ")
@@ -82,7 +97,8 @@ shell.type("/quit\r", until="ready> ")
 assert shell.type("exit\r") == 0
 
 # A kitten lies on a key for three minutes, and then finishes the line.
-expect_published("nap", ["the cat sleep" + "s" * 5400 + " on me"])
+for output in ["screen", "tee"]:
+    expect_published("nap", ["the cat sleep" + "s" * 5400 + " on me"], output)
 
 # Whatever their lengths, lines arrive whole, even those that are typed while he's still thinking.
 keys = [chr(code) for code in range(32, 127)] + [*"\té£猫🐈"]
