@@ -5,14 +5,13 @@
 - How far is "a limited amount"? Here it's the cost of two slips to a neighboring key at most, and less on a line that needs little correction.
 - Who calls for a new edition? Here the user does, and the old editions can still be read.
 - Is the wrapping of a footnote part of a published poem? Here it isn't. The saved text never changes, but a later release may break its rows differently.
-- Must a typed line arrive whole even when the output goes to a file or a pipe, as in `kitten | tee log`? Here the terminal then edits the line itself, and silently drops what's past its limit (4,095 bytes on Linux, about 1,000 on a Mac). He could take the keys there too, but another program's output would lose its margin.
 - How good must his English be? Here it's whatever his grammar allows, which includes "I did be sad", "I am mere" and "the milk is indoor". Ruling those out would take more kinds of word, or fewer words.
 - Are collections passed between people who don't trust each other? Here they aren't, so a page's text is printed as the file has it, even if someone has put terminal codes in it.
 - Should one kitten's nap hold up another? Here a poem is read in the light of all those before it, so a second session on the same file waits until he has finished.
 - Which keyboard? Here it's US QWERTY.
 
 ## Rules that must always hold
-1. Every character that I typed is kept, corrected or discarded, and the footnotes give my line back exactly.
+1. Every key that I typed and didn't take back is in the manuscript, wherever the output goes. Each character is kept, corrected or discarded, and the footnotes give my line back exactly.
 2. Whatever I type, unless it's blank, I get a grammatical poem, and each of its letters comes from a key that was pressed.
 3. Until the editor has a theory, no poem that he could have written has fewer or nearer corrections than the one I get.
 4. A theory never takes him more than a little further from what I typed, and never makes him correct a faultless line.
@@ -24,6 +23,7 @@
 - A character that isn't on the keyboard is further away than any key. A line that isn't UTF-8 is refused, and the session goes on.
 - A line's ending, and a byte-order mark at the start of piped input, aren't part of the line.
 - At a terminal a line may be of any length. Backspace, Ctrl-W and Ctrl-U take back a character, a word and the line, and what's taken back wasn't typed. Ctrl-D or Ctrl-@ leaves on an empty line, and Ctrl-D does nothing elsewhere. Ctrl-C or Ctrl-\ ends the session and Ctrl-Z suspends it, once he has answered the lines before it. After `fg`, the line that I was typing is still there. Any other key is part of the line.
+- What I type is shown on the terminal. A pipe or a file gets the greeting and his answers, with no echoed keys, carriage returns or terminal codes. The terminal is left as he found it.
 - In a quotation, a control character, one that's invisible or looks like a space, a combining accent, or one of ‹ › ⟨ is written by its number, as in ⟨U+0009⟩. A page that was published with one bare stays as it is. A quotation keeps all its spaces, and is never broken across rows.
 - A footnote names every character of its stretch that was corrected or discarded, in the order typed, with the reason.
 - Of equally near poems, he takes one with the fewest words, unless a theory prefers another.

@@ -38,6 +38,8 @@ Run `tmp/main` by itself for a session. The works are kept in collected-works.js
 | `/revise` | a new edition, in the light of that theory |
 | `/help`, `/quit` | this list, and the way out |
 
+To keep a record of a session, run `tmp/main | tee log`. Lines of any length arrive whole, and the keys work as usual. The log has his answers, and what you type is only on the screen. Each row begins at the margin, unless you type ahead and `tee` is more than a hundredth of a second behind him. Your keys may then be shown in front of its row.
+
 ## What "nearest" means
 The nearest poem takes the fewest liberties, among those that his grammar (src/grammar.stet) can make from his vocabulary (src/lexicon.txt).
 
@@ -74,7 +76,7 @@ The proofs are about calls that return, so they don't show that every line gets 
 - The printed footnotes: that a reader can see each character and rebuild the line from them, and that they admit to just the changes that were made, in order.
 - The verse's capitals, punctuation and footnote numbers, the title, and the list of changes after `/revise`.
 - Which themes a page has, where a period opens, that he does look for a theme when he may, and that he owns up when a theory changes the words.
-- That a line typed at a terminal reaches him whole, what the editing keys do, and that the line is still there after Ctrl-Z and `fg`.
+- That a line typed at a terminal reaches him whole, what the editing keys do, and that the line is still there after Ctrl-Z and `fg`, whether or not the output is the screen. Also what a log gets, the margin under `tee`, and that the terminal is left as he found it. These were tried only on Linux.
 - That what's printed is what he prepared, and saving and loading, through crashes, a failing disk, several sessions at once and a file from the first release.
 
 An ordinary line takes about a hundredth of a second. A nap of 100,000 characters takes about 35 seconds and 250 MB.

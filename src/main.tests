@@ -203,9 +203,21 @@ test "at a terminal, he introduces himself and answers each line as it comes" wi
   })
 }
 
+test "in a logged session, my keys go to the terminal and his answers to the log" with scenarios {
+  with_tool(() => {
+    process = start_command("", has_piped_output: true, has_terminal: true)
+    expect becomes_true(1s, () => process.stdout().contains("/quit"))
+    greeting = process.stdout()
+    process.type_text("milk\r\u{4}")
+    expect process.wait_for_exit(1s) == 0
+    expect process.terminal_output().lines() == ["milk"]
+    expect process.stdout() == greeting + session("/read 1")
+  })
+}
+
 test "the line that I was typing is still there after Ctrl-Z" with scenarios {
   with_tool(() => {
-    process = start_command("", has_terminal: true)
+    process = start_command("", has_piped_output: each(false, true), has_terminal: true)
     expect becomes_true(1s, () => process.stdout().contains("/quit"))
     process.type_text("the cat sl\u{1a}")
     expect becomes_true(1s, () => process.terminal_output().count("the cat sl") == 2)

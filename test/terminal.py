@@ -1,6 +1,6 @@
 #!/usr/bin/env python3
 # Types at the built program, $PROGRAM, through a real terminal, whose limits a fake one lacks.
-import fcntl, json, os, pathlib, random, select, signal, subprocess, termios, time
+import fcntl, functools, json, os, pathlib, random, select, signal, subprocess, tempfile, termios, time
 
 PROGRAM = os.environ["PROGRAM"]
 END_OF_GREETING = "as Ctrl-D does"
@@ -87,9 +87,13 @@ class Session(Terminal):
         assert published == lines, f"{self.name}: typed {[*map(len, lines)]}, got {[*map(len, published)]}"
         self.expect_tidy()
         if self.output != "screen":
-            piped = "\n".join(["/help", *lines]).encode()
-            answers = subprocess.check_output([PROGRAM, f"piped-{self.file}"], input=piped)
+            answers = answers_to("\n".join(["/help", *lines]))
             assert self.log.read_bytes() == b"THE KITTEN'S COLLECTED WORKS\n\n" + answers, self.name
+
+
+@functools.cache
+def answers_to(piped):
+    return subprocess.check_output([PROGRAM], input=piped.encode(), cwd=tempfile.mkdtemp(dir="."))
 
 
 def expect_whole(session, lines):
@@ -140,8 +144,13 @@ for number, pipeline in enumerate(["", "| tee suspended.log", "</dev/tty | cat"]
     shell.type("fg\r", until="the cat sl")
     shell.type("eeps\r", until="Liberties")
     shell.type("/original 1\r", until="‹the cat sleeps›")
-    shell.type("s" * 5400 + "\r", until="5,400 characters")
+    shell.type("/original" + " " * 5400 + "1\r", until="‹the cat sleeps›")
     shell.type("/quit\r", until="ready> ")
+
+    # A suspended session can be killed, without being brought back first.
+    shell.type(f'"$PROGRAM" suspended{number}.json {pipeline}\r', until=END_OF_GREETING)
+    shell.type("\x1a", until="ready> ")
+    shell.type('kill %1; bg; wait %1; echo "status $?"\r', until=f"status {128 + signal.SIGTERM}")
     assert shell.type("exit\r") == 0
     shell.expect_tidy()
 
@@ -151,5 +160,5 @@ reader = subprocess.Popen(["head", "-1"], stdin=subprocess.PIPE, stdout=subproce
 with reader.stdin as pipe:
     terminal.start([PROGRAM, "unread.json"], pipe)
 reader.wait()
-assert terminal.type("/works\r") == -signal.SIGPIPE
+assert terminal.type("/works\rmilk\r") == -signal.SIGPIPE and b"kitten:" not in terminal.shown
 terminal.expect_tidy()
