@@ -166,6 +166,141 @@ test "so is a page that quotes an invisible character" with scenarios {
   })
 }
 
+test "\"did be\" is corrected" with scenarios {
+  with_tool(() => {
+    expect session("i did be sad\n").trim_end() == """
+      No. 1. Fragment
+
+          I¹ die.²
+          He³ sat.⁴
+
+       1. I] ‹i ›
+          Here an editor can only stand aside.
+       2. die] ‹did ›
+          For ‹d› read e, one key off; I was present, and saw the intention.
+       3. he] ‹be ›
+          For ‹b› read h, close enough to have been warmed by the same toe.
+       4. sat] ‹sad›
+          For ‹d› read t, two keys off, and demanded by the meter.
+
+      12 characters: 9 kept, 3 corrected, 0 discarded. Liberties taken: 13.
+      """
+  })
+}
+
+test "so is \"indoor\" with no noun" with scenarios {
+  with_tool(() => {
+    expect session("the milk is indoor\n").trim_end() == """
+      No. 1. Ode to Milk
+
+          The¹ milk² is³ minor.⁴
+
+       1. the] ‹the ›
+          Letter-perfect. Let my critics explain that.
+       2. milk] ‹milk ›
+          Here an editor can only stand aside.
+       3. is] ‹is›
+          Exactly as typed. I had to sit down.
+       4. minor] ‹ indoor›
+          For ‹ › read m, the next key, which had a crumb on it. I reject ‹d›, which
+          I attribute to the dog. I omit ‹o›, a held key: a bird had passed the
+          window.
+
+      18 characters: 15 kept, 1 corrected, 2 discarded. Liberties taken: 12.
+      """
+  })
+}
+
+test "\"did\" still takes other verbs" with scenarios {
+  with_tool(() => {
+    expect session("i did sleep\n").trim_end() == """
+      No. 1. Fragment
+
+          I¹ did² sleep.³
+
+       1. I] ‹i ›
+          Letter-perfect. Let my critics explain that.
+       2. did] ‹did ›
+          Here an editor can only stand aside.
+       3. sleep] ‹sleep›
+          Exactly as typed. I had to sit down.
+
+      11 characters: 11 kept, 0 corrected, 0 discarded. Liberties taken: 0.
+      """
+  })
+}
+
+test "\"may\" still takes \"be\"" with scenarios {
+  with_tool(() => {
+    expect session("i may be sad\n").trim_end() == """
+      No. 1. Fragment
+
+          I¹ may² be³ sad.⁴
+
+       1. I] ‹i ›
+          Letter-perfect. Let my critics explain that.
+       2. may] ‹may ›
+          Here an editor can only stand aside.
+       3. be] ‹be ›
+          Exactly as typed. I had to sit down.
+       4. sad] ‹sad›
+          So in the manuscript.
+
+      12 characters: 12 kept, 0 corrected, 0 discarded. Liberties taken: 0.
+      """
+  })
+}
+
+test "\"mere\" and \"indoor\" still stand before nouns" with scenarios {
+  with_tool(() => {
+    expect session("mere cats hug an indoor dog\n").trim_end() == """
+      No. 1. Ode to the Dog
+
+          Mere¹ cats² hug³ an⁴ indoor⁵ dog.⁶
+
+       1. mere] ‹mere ›
+          Letter-perfect. Let my critics explain that.
+       2. cats] ‹cats ›
+          Here an editor can only stand aside.
+       3. hug] ‹hug ›
+          Exactly as typed. I had to sit down.
+       4. an] ‹an ›
+          So in the manuscript.
+       5. indoor] ‹indoor ›
+          Letter-perfect. Let my critics explain that.
+       6. dog] ‹dog›
+          Here an editor can only stand aside.
+
+      27 characters: 27 kept, 0 corrected, 0 discarded. Liberties taken: 0.
+      """
+  })
+}
+
+// An earlier release published "I did be sad", "I am mere", "The milk is indoor" and "I did sleep".
+// Never bring the file up to date.
+const bad_english: [u8] = embed "bad_english.json"
+
+test "bad English that's been published stays, until a new edition corrects it" with scenarios {
+  with_tool(() => {
+    write_file("collected-works.json", bad_english)
+    first = session("/read 1\n/read 2\n/read 3\n/read 4")
+    expect verses(first)
+      == ["I¹ did² be³ sad.⁴", "I¹ am² mere.³", "The¹ milk² is³ indoor.⁴", "I¹ did² sleep.³"]
+
+    expect session("/revise").starts_with("Edition 2, ")
+    expect verses(session("/read 1\n/read 2\n/read 3\n/read 4"))
+      == ["I¹ die.² / He³ sat.⁴", "I¹ am² new.³", "The¹ milk² is³ minor.⁴", "I¹ did² sleep.³"]
+    expect session("/read 1 1\n/read 2 1\n/read 3 1\n/read 4 1") == first
+  })
+}
+
+// Returns the verse of each page that was printed.
+fn verses(printed: Str) -> List<Text> {
+  printed.split_text("\n\n")
+    .filter(part => part.starts_with("    "))
+    .map(verse => verse.trim().replace("\n    ", " / "))
+}
+
 test "a published poem can be listed, read again and rebuilt" with scenarios {
   with_tool(() => {
     expect session("/works") == "Nothing has been published. The world waits.\n\n"
