@@ -107,3 +107,32 @@ test "each determiner takes just the nouns that agree with it" {
   expect allowed(each("each", "a sad", "an old"), nouns) == "cat, owl"
   expect allowed("these", nouns) == "cats, oxen"
 }
+
+// A word can be filed under a kind that it doesn't wholly fit, so the next two tests try them all.
+fn words_that_fit(before: Str, after: Str) -> List<Text> {
+  lexicon.words.map(word => word.spelling).filter(word => could_write("{before} {word} {after}"))
+}
+
+test "each auxiliary takes just the verbs that it does in English" {
+  verbs = ["sit", "hug me", "be sad", "sits", "sat", "am sad", "is sad", "may sit", "did sit"]
+  modals: List<Text> = ["may", "can", "will", "shall", "must", "might", "could", "would", "cannot"]
+  subject = each("i", "she", "the cats", "i sit and milk")
+  expect allowed("{subject} did", verbs) == "sit, hug me"
+  for modal in modals {
+    expect allowed("{subject} {modal}", verbs) == "sit, hug me, be sad"
+  }
+
+  // No other word comes between a subject and "be".
+  expect words_that_fit(subject, "be sad") == modals
+}
+
+test "every adjective stands before a noun, and all but two can follow a verb on their own" {
+  adjectives = words_that_fit("each", "old cat")
+  expect adjectives.size > 150
+  for word in adjectives {
+    expect could_write("each {word} cat") and could_write("i hug each old {word} cat")
+  }
+
+  opening = each("i am", "it is", "it seems", "it grows", "we are", "it was", "we were", "i may be")
+  expect adjectives.filter(word => not could_write("{opening} {word}")) == ["mere", "indoor"]
+}

@@ -217,6 +217,28 @@ test "nor for a long nap, a key held inside a word, or many short words" {
   expect best_poem(line, by_table) == found_poem(line)
 }
 
+// This goes by the words, and not by the states of his grammar.
+fn expect_english(words: [lexicon.Word]) {
+  for at, word in words {
+    if word.spelling == "did" { expect words[at + 1].spelling != "be" }
+    if word.spelling is "mere" | "indoor" {
+      expect words[at + 1..].first_items(2).any(next => next.part is :noun(_))
+      expect at == 0 or words[at - 1].part is not :verb(:linking, _)
+    }
+  }
+}
+
+test "words that invite a solecism get the nearest poem that has none, whatever his theory" {
+  set_time_limit(120s)
+  opening = each("i did", "we may", "it is", "i hug")
+  middle = each("be", "mere", "indoor")
+  ending = each("", " sad", " cats", " mere cats sit", ", i sit")
+  line = "{opening} {middle}{ending}".char_list()
+  expect_english(nearest(line).words())
+  expect_english(favoring(line, [:home], 6).words())
+  expect best_poem(line, by_table) == found_poem(line)
+}
+
 test "of two faultless readings, he takes the one with fewer words" {
   adjective = each("lone", "new", "loud")
   expect nearest("cats sit a {adjective} deer sat".char_list()).cost() == 0
