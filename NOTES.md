@@ -5,7 +5,6 @@
 - How far is "a limited amount"? Here it's the cost of two slips to a neighboring key at most, and less on a line that needs little correction.
 - Who calls for a new edition? Here the user does, and the old editions can still be read.
 - Is the wrapping of a footnote part of a published poem? Here it isn't. The saved text never changes, but a later release may break its rows differently.
-- How good must his English be? Here it's whatever his grammar allows, which includes "I did be sad", "I am mere" and "the milk is indoor". Ruling those out would take more kinds of word, or fewer words.
 - Are collections passed between people who don't trust each other? Here they aren't, so a page's text is printed as the file has it, even if someone has put terminal codes in it.
 - Should one kitten's nap hold up another? Here a poem is read in the light of all those before it, so a second session on the same file waits until he has finished.
 - Which keyboard? Here it's US QWERTY.
@@ -19,6 +18,8 @@
 6. A poem that I've been shown is never lost, whether to a crash or to a second kitten at another terminal.
 
 ## Other rules
+- "Did" never takes "be". "Mere" and "indoor" stand only before a noun, with or without another adjective between. Odd sense, as in "I hug me", is the poet's privilege.
+- A page that was published under an earlier grammar stays as it is, until `/revise` corrects it in a new edition.
 - A capital counts as kept, and is printed as the verse needs. A run of kept spaces is printed as one gap.
 - A character that isn't on the keyboard is further away than any key. A line that isn't UTF-8 is refused, and the session goes on.
 - A line's ending, and a byte-order mark at the start of piped input, aren't part of the line.

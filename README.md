@@ -62,6 +62,7 @@ The nearest poem takes the fewest liberties, among those that his grammar (src/g
 
 **Also proved**
 - Neither publishing nor a new edition changes or removes a page of an edition that's out, or adds one to an earlier edition. `/revise` issues an edition just when a verse changes.
+- In his grammar, "did" is always followed by a plain verb other than "be", and a word such as "mere" by a noun, with at most one adjective between. That each word is filed under the right kind is only tested.
 - A theme is a favorite just when it's in two poems, of at least three. Periods begin at least four poems apart.
 - He leaves the reading with no theory only for one that has more words on the themes that he's looking for.
 - In a new line he looks only for favorites and the present period's theme. He doesn't look for the theme of any of the last four periods, apart from the present one until it has six poems. `/revise` reads each poem for just the top favorite and its own period's theme.

@@ -2,12 +2,13 @@
 //
 //     poem      = [cry [stop]] (phrase [stop] | sentences) | cry [stop]
 //     sentences = sentence {[stop] [conjunction] sentence} [stop]
-//     sentence  = subject [modal] predicate {preposition object}
+//     sentence  = subject [modal | "did"] predicate {preposition object}
 //     predicate = intransitive [adverb] | transitive object | linking adjective
-//     phrase    = [determiner] [adjective [adjective]] noun
+//     phrase    = [determiner] [modifier [modifier]] noun
+//     modifier  = adjective | attributive
 //
 // A subject or an object is a phrase or a pronoun. Verbs agree with their subjects, and determiners
-// with their nouns, and a singular noun needs a determiner.
+// with their nouns, and a singular noun needs a determiner. "Did" never takes "be".
 
 pub type Number = singular | plural | mass
 pub type Sound = vowel | consonant
@@ -15,17 +16,19 @@ pub type Pattern = intransitive | transitive | linking
 
 // Each of these is named for one word that behaves that way.
 pub type Determiner = the | a | an | each | these
-pub type Subject = i | she | they | may
+pub type Subject = i | she | they | may | did
 pub type Form = sleep | sleeps | slept | am | are | was | be
 
 pub type Part =
   | noun(Number)
   | adjective
+  | attributive  // an adjective that stands only before a noun, such as "mere"
   | determiner(Determiner)
   | subject(Subject)
   | object
   | verb(Pattern, Form)
   | modal
+  | did
   | adverb
   | preposition
   | conjunction
@@ -35,7 +38,7 @@ pub type Part =
 pub type Role = opening | subject | object
 
 // A phrase that's waiting for its noun.
-pub data Phrase { role: Role, determiner: Determiner? = none, adjectives: Int = 0 }
+pub data Phrase { role: Role, determiner: Determiner? = none, adjectives: Size = 0 }
 
 const max_adjectives = 2
 
@@ -57,6 +60,7 @@ table agrees(subject: Subject, form: Form) -> Bool {
   :she  | :sleeps or :slept or :was       => true
   :they | :sleep or :slept or :are        => true
   :may  | :sleep or :be                   => true
+  :did  | :sleep                          => true
   _     | _                               => false
 }
 
@@ -101,8 +105,32 @@ pub fn State.after(self, part: Part, sound: Sound) -> State? {
 
 pub fn State.after_stop(self) -> State? { @after(:stop, :consonant) }
 
+// Wherever "did" stands, a verb comes next, and it's a plain one such as "sleep", which "be" isn't.
+claim every state: State, next: Part, sound: Sound {
+  if state.after(:did, :consonant) is some(waiting) {
+    not waiting.is_final() and (waiting.after(next, sound) is none or next is :verb(_, :sleep))
+  }
+}
+
+// Wherever an attributive stands, a noun comes next, or after one more adjective.
+claim every state: State, sound: Sound {
+  if state.after(:attributive, sound) is some(waiting) { needs_noun(waiting, words: 2) }
+}
+
+spec fn needs_noun(state: State, words: Int) -> Bool {
+  words > 0 and not state.is_final() and every next: Part, sound: Sound {
+    if state.after(next, sound) is some(later) {
+      next is :noun(_) or (next is :adjective | :attributive and needs_noun(later, words - 1))
+    }
+  }
+}
+
 fn after_subject(subject: Subject, part: Part) -> State? {
-  if part is :modal and subject is not :may { return :wants_verb(:may) }
+  if subject is not :may | :did {
+    if part is :modal { return :wants_verb(:may) }
+    if part is :did { return :wants_verb(:did) }
+  }
+
   :verb(pattern, form) = part else return none
   if not agrees(subject, form) { return none }
   match pattern {
@@ -121,7 +149,7 @@ fn Phrase.after(self, part: Part, sound: Sound) -> State? {
     :determiner(kind) if is_empty => :in_phrase(Phrase { ..self, determiner: kind })
     :subject(subject) if is_empty and @role is not :object => :wants_verb(subject)
     :object if is_empty and @role is :object => :complete
-    :adjective if @adjectives < max_adjectives => {
+    :adjective | :attributive if @adjectives < max_adjectives => {
       // Past the next word's sound, "a" and "an" are like "each". That saves the search some
       // states.
       determiner: Determiner? = if @determiner is some(:a | :an) { :each } else { @determiner }

@@ -91,11 +91,13 @@ table uninflected(kind: Str) -> Part? {
   "intransitive-past" => :verb(:intransitive, :slept)
   "transitive-past"   => :verb(:transitive, :slept)
   "modal"             => :modal
+  "did"               => :did
   "preposition"       => :preposition
   "conjunction"       => :conjunction
   "cry"               => :cry
   "adverb"            => :adverb
   "mass"              => :noun(:mass)
   "adjective"         => :adjective
+  "attributive"       => :attributive
   else                => none
 }

@@ -17,7 +17,8 @@ is: is seems grows
 are: are were
 was: was
 be: be
-modal: may can will shall must might could would did cannot
+modal: may can will shall must might could would cannot
+did: did
 preposition: in on of at by to for with near under over upon like from into amid behind beside past
 conjunction: and but or yet so as if while till when lest
 cry: o oh ah lo alas hark yes hush hmm pooh ugh
@@ -32,8 +33,9 @@ mass: time life fate truth youth luck work folk junk jazz grass gold ink oil wax
 mass: poetry power virtue wit fun
 adjective: old new big small wee red grey pink blue green odd good bad vast high low long tall
 adjective: thin wide true pure wise free fair fine bold calm mild dull deaf daft droll jolly silly
-adjective: rare mere sheer great proud plump young noble civil vivid glad idle aloof eager early
+adjective: rare sheer great proud plump young noble civil vivid glad idle aloof eager early
 adjective: wry prim trim proper pretty little royal loud limp numb minor vague safe fast
+attributive: mere
 intransitive: go sit ask look walk talk sing hum nod wait stay exist endure err dare mew meow yowl
 intransitive: hop jog skip grin blink think begin come pass fail agree differ loll bob
 transitive: see ask know need keep hold have/has find get use own join defy deny like add sew tug
@@ -117,7 +119,8 @@ transitive-past: broke tore stole
 noun: box door sofa rug mat desk hall wall floor shelf/shelves chair stair roof room house window
 noun: bag sock shoe lid key bin mop comb drawer dress vest attic kitchen curtain flap knob loft shed
 mass: linen laundry paper lint
-adjective: tidy neat shut open indoor tame
+adjective: tidy neat shut open tame
+attributive: indoor
 intransitive: dwell knock reside
 transitive: guard enter climb occupy rule
 adverb: indoors upstairs home
