@@ -1,17 +1,8 @@
 # Notes
 
-## Open questions about the spec
-- May the editor add a letter that nobody typed? The spec has only kept, corrected and discarded, so he may not.
-- How far is "a limited amount"? Here it's the cost of two slips to a neighboring key at most, and less on a line that needs little correction.
-- Who calls for a new edition? Here the user does, and the old editions can still be read.
-- Is the wrapping of a footnote part of a published poem? Here it isn't. The saved text never changes, but a later release may break its rows differently.
-- Are collections passed between people who don't trust each other? Here they aren't, so a page's text is printed as the file has it, even if someone has put terminal codes in it.
-- Should one kitten's nap hold up another? Here a poem is read in the light of all those before it, so a second session on the same file waits until he has finished.
-- Which keyboard? Here it's US QWERTY.
-
 ## Rules that must always hold
 1. Every key that I typed and didn't take back is in the manuscript, wherever the output goes. Each character is kept, corrected or discarded, and the footnotes give my line back exactly.
-2. Whatever I type, unless it's blank, I get a grammatical poem, and each of its letters comes from a key that was pressed.
+2. Whatever I type, unless it's blank, I get a grammatical poem, and each of its letters comes from a key that was pressed. He adds none.
 3. Until the editor has a theory, no poem that he could have written has fewer or nearer corrections than the one I get.
 4. A theory never takes him more than a little further from what I typed, and never makes him correct a faultless line.
 5. A published poem never changes without a new edition, and the old edition stays as it was.
@@ -21,11 +12,12 @@
 - "Did" never takes "be". "Mere" and "indoor" stand only before a noun, with or without another adjective between. Odd sense, as in "I hug me", is the poet's privilege.
 - A page that was published under an earlier grammar stays as it is, until `/revise` corrects it in a new edition.
 - A capital counts as kept, and is printed as the verse needs. A run of kept spaces is printed as one gap.
-- A character that isn't on the keyboard is further away than any key. A line that isn't UTF-8 is refused, and the session goes on.
+- The keyboard is US QWERTY. A character that isn't on it is further away than any key. A line that isn't UTF-8 is refused, and the session goes on.
 - A line's ending, and a byte-order mark at the start of piped input, aren't part of the line.
 - At a terminal a line may be of any length. Backspace, Ctrl-W and Ctrl-U take back a character, a word and the line, and what's taken back wasn't typed. Ctrl-D or Ctrl-@ leaves on an empty line, and Ctrl-D does nothing elsewhere. Ctrl-C or Ctrl-\ ends the session and Ctrl-Z suspends it, once he has answered the lines before it. After `fg`, the line that I was typing is still there. Any other key is part of the line.
 - What I type is shown on the terminal. A pipe or a file gets the greeting and his answers, with no echoed keys, carriage returns or terminal codes. The terminal is left as he found it.
 - In a quotation, a control character, one that's invisible or looks like a space, a combining accent, or one of ‹ › ⟨ is written by its number, as in ⟨U+0009⟩. A page that was published with one bare stays as it is. A quotation keeps all its spaces, and is never broken across rows.
+- A footnote's wrapping isn't part of a published poem. The saved text never changes, but a later release may break its rows differently.
 - A footnote names every character of its stretch that was corrected or discarded, in the order typed, with the reason.
 - Of equally near poems, he takes one with the fewest words, unless a theory prefers another.
 - A line is a command only if its first word is exactly one. With the wrong arguments it prints the help. A misspelled command is published.
@@ -33,6 +25,6 @@
 - A period opens when a theme is in two of three consecutive poems, and in more of them than the present period's theme. A period lasts at least four poems, and is named for its theme and for how its first poem was typed.
 - In a new line he looks for the present period's theme, until that period has six poems, and for the top favorite that hasn't had one of the last four periods.
 - A theory's reading is taken only if it has more words on those themes. If the words differ, the page gives the nearest reading too.
-- `/revise` rereads each poem for its own period's theme and the top favorite. The limit on bending is measured from the nearest reading, so editions can't drift. If no verse changes, there's no new edition.
+- Only the user calls for a new edition. `/revise` rereads each poem for its own period's theme and the top favorite. The limit on bending is measured from the nearest reading, so editions can't drift. If no verse changes, there's no new edition.
 - New poems join the present edition. The career is worked out from that edition, so a revision may redraw the periods.
 - A collection that can't be read or saved ends the session with exit code 1. One that can't be read is never overwritten. That includes one with a page that quotes nothing, with editions that he couldn't have issued in that order, or with two manuscripts for one poem.

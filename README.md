@@ -38,6 +38,8 @@ Run `tmp/main` by itself for a session. The works are kept in collected-works.js
 | `/revise` | a new edition, in the light of that theory |
 | `/help`, `/quit` | this list, and the way out |
 
+A collection's file is trusted. Its pages are printed as the file has them, even if someone has put terminal codes there, so only open one from someone you trust. Several sessions may share a file, but each poem is read in the light of all those before it, so a second session may wait until he has finished with the first one's line.
+
 To keep a record of a session, run `tmp/main | tee log`. Lines of any length arrive whole, and the keys work as usual. The log has his answers, and what you type is only on the screen. Each row begins at the margin, unless you type ahead and `tee` is more than a hundredth of a second behind him. Your keys may then be shown in front of its row.
 
 ## What "nearest" means
