@@ -1,5 +1,9 @@
 # Notes
 
+## Open questions
+- Should `/revise` replace a page whose verse is the same, but whose title or themes would now differ? That can happen after I give a taught word a theme, or teach or forget a name that he also knows as a noun. For now it doesn't, since only a changed verse has ever made a new edition.
+- If I teach a word that he knows, as the same kind but with no theme, should it inherit his theme? For now it doesn't. Mine wins the tie, so after `/teach mass milk`, "milk" counts toward hunger only when he's looking for hunger.
+
 ## Rules that must always hold
 1. Every key that I typed and didn't take back is in the manuscript, wherever the output goes. Each character is kept, corrected or discarded, and the footnotes give my line back exactly.
 2. Whatever I type, unless it's blank, I get a grammatical poem, and each of its letters comes from a key that was pressed. He adds none.
@@ -7,9 +11,11 @@
 4. A theory never takes him more than a little further from what I typed, and never makes him correct a faultless line.
 5. A published poem never changes without a new edition, and the old edition stays as it was.
 6. A poem that I've been shown is never lost, whether to a crash or to a second kitten at another terminal.
+7. He has just his own words, and those that I've taught this collection and not forgotten. With an empty dictionary, he reads every line as he did before he could be taught. Rules 1 to 6 hold with any dictionary.
+8. Teaching and forgetting change no published page, nor the career. The dictionary is saved before he answers, and another session uses it from its next line.
 
 ## Other rules
-- "Did" never takes "be". "Mere" and "indoor" stand only before a noun, with or without another adjective between. Odd sense, as in "I hug me", is the poet's privilege.
+- "Did" never takes "be". "Mere" and "indoor" stand only before a noun, with or without another adjective between. Odd sense, as in "I hug me", is the poet's privilege. But he trusts what I teach, so `/teach verb be` allows "I did be".
 - A page that was published under an earlier grammar stays as it is, until `/revise` corrects it in a new edition.
 - A capital counts as kept, and is printed as the verse needs. A run of kept spaces is printed as one gap.
 - The keyboard is US QWERTY. A character that isn't on it is further away than any key. A line that isn't UTF-8 is refused, and the session goes on.
@@ -19,12 +25,16 @@
 - In a quotation, a control character, one that's invisible or looks like a space, a combining accent, or one of ‹ › ⟨ is written by its number, as in ⟨U+0009⟩. A page that was published with one bare stays as it is. A quotation keeps all its spaces, and is never broken across rows.
 - A footnote's wrapping isn't part of a published poem. The saved text never changes, but a later release may break its rows differently.
 - A footnote names every character of its stretch that was corrected or discarded, in the order typed, with the reason.
-- Of equally near poems, he takes one with the fewest words, unless a theory prefers another.
+- Of equally near poems, he takes one with the fewest words, and of those, one with the most taught words, unless a theory prefers another.
 - A line is a command only if its first word is exactly one. With the wrong arguments it prints the help. A misspelled command is published.
 - A theme is a favorite once it's in two poems, and there are at least three poems.
 - A period opens when a theme is in two of three consecutive poems, and in more of them than the present period's theme. A period lasts at least four poems, and is named for its theme and for how its first poem was typed.
 - In a new line he looks for the present period's theme, until that period has six poems, and for the top favorite that hasn't had one of the last four periods.
-- A theory's reading is taken only if it has more words on those themes. If the words differ, the page gives the nearest reading too.
-- Only the user calls for a new edition. `/revise` rereads each poem for its own period's theme and the top favorite. The limit on bending is measured from the nearest reading, so editions can't drift. If no verse changes, there's no new edition.
+- Whenever he's looking for a theme, also in `/revise`, every name counts as a word on it. A name with no theme makes no favorite or period.
+- A theory's reading is taken only if it has more words on those themes. If the words differ, if only by a name's capital, the page gives the nearest reading too. It lists the themes that he looked for and the poem has, and then the poem's names in the order that they appear, each once.
+- Only the user calls for a new edition. `/revise` rereads each poem with the words that he has then, for its own period's theme and the top favorite. The limit on bending is measured from the nearest reading, so editions can't drift. If no verse changes, there's no new edition.
 - New poems join the present edition. The career is worked out from that edition, so a revision may redraw the periods.
-- A collection that can't be read or saved ends the session with exit code 1. One that can't be read is never overwritten. That includes one with a page that quotes nothing, with editions that he couldn't have issued in that order, or with two manuscripts for one poem.
+- A collection that can't be read or saved ends the session with exit code 1. One that can't be read is never overwritten. That includes one with a page that quotes nothing, with editions that he couldn't have issued in that order, with two manuscripts for one poem, or with a dictionary that has an impossible entry, two for the same word and kind, or more than 200.
+- Only `noun` and `adjective` take "a" or "an" in `/teach`, and only `noun`, `verb` and `transitive` take a slash. In `/teach noun an love`, "an" is the article. The limit of 20 letters is on what I spell, so a form in -s that he makes may be longer.
+- An entry is for the word before its slash, so `/forget geese` doesn't remove `goose/geese`. `/forget` prints the help unless it's given one spelling of 2 to 20 letters.
+- A name stands wherever "the cat" could, with no determiner or adjective. It has a capital in the verse, the title, its footnote's heading, Professor Dachshund's paragraph and `/career`. A poem is titled for its first name.
