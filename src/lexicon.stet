@@ -13,11 +13,13 @@ pub table Theme | title: Str   | topic: Str {
   home          | "Domestic"   | "the furniture"
 }
 
-pub data Word { spelling: Text, part: Part, theme: Theme? }
+// `said` is the sound that the word begins with, if someone has told him.
+pub data Word { spelling: Text, part: Part, theme: Theme?, said: Sound? = none }
   where spelling.size > 0 and every letter in spelling.bytes { letter is 'a'..='z' }
 
-// This goes by spelling, so the vocabulary has to leave out words such as "hour" and "ewe".
+// Unless he's told, he goes by spelling, so lexicon.txt has to leave out "hour" and "ewe".
 pub fn Word.sound(self) -> Sound {
+  if @said is some(sound) { return sound }
   if "aeiou".has(@spelling[0]) { :vowel } else { :consonant }
 }
 

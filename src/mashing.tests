@@ -2,7 +2,7 @@
 // scholar would.
 import random
 import ./keyboard
-import ./lexicon { Theme }
+import ./lexicon { Theme, Word }
 import ./marks { Fate, Mark }
 import ./page { Motif, Page, Tally }
 
@@ -21,11 +21,11 @@ pub fn mash(seed: u64, size: Size) -> Text {
 }
 
 // Types this many words from the vocabulary, with a slip at about one key in six.
-pub fn garble(seed: u64, words: Size) -> Text {
+pub fn garble(seed: u64, words: Size, vocabulary: [Word] = lexicon.words) -> Text {
   gaps = [" ", " ", " ", "", ", ", ". "]
   var rng = random.new(seed), line = ""
   for _ in 0..words {
-    word = lexicon.words[rng.below(lexicon.words.size)]
+    word = vocabulary[rng.below(vocabulary.size)]
     for key in (word.spelling + gaps[rng.below(gaps.size)]).chars {
       match rng.below(18) {
         0 => line.add("{key}{key}")
@@ -37,6 +37,25 @@ pub fn garble(seed: u64, words: Size) -> Text {
   }
 
   line
+}
+
+// Makes up words to teach him. Most are one of his own, or one letter from it, so that ties are
+// common.
+pub fn family_words(seed: u64, size: Size) -> List<Word> {
+  var rng = random.new(seed)
+  List.filled_by(size, _ => {
+    var word = lexicon.words[rng.below(lexicon.words.size)]
+    other = lexicon.words[rng.below(lexicon.words.size)]
+    match rng.below(5) {
+      0 => word.spelling = other.spelling
+      1 => word.spelling = word.spelling + other.spelling
+      2 => word.spelling = word.spelling[1..] + other.spelling[..1]
+      3 => word.said = other.sound()
+      else => word.theme = other.theme
+    }
+
+    word
+  })
 }
 
 // Returns pages that have these themes, and nothing else.

@@ -1,7 +1,7 @@
 import ./keyboard
-import ./mashing { garble, mash }
+import ./mashing { family_words, garble, mash }
 
-fn read(line: Str) -> Text { nearest(line.char_list()).wording() }
+fn read(line: Str, taught: [Word] = []) -> Text { nearest(line.char_list(), taught).wording() }
 
 test "nonsense becomes poetry" {
   expect read("asdfghjkl;") == "a deft hill"
@@ -83,7 +83,12 @@ fn keep_lowest<K: Key + Plain, V: Ordered + Plain>(edit lowest: Map<K, V>, key: 
 }
 
 // For stretches that begin at one place and end at each other, the price of each kind of word.
-type WordPrices = Map<(Int, Part, Sound), Int>
+// After the price comes 0 if a taught word has it, and 1 if only one of his own does.
+type WordPrices = Map<(Int, Part, Sound), (Int, Int)>
+
+fn own_count(word: Word, taught: [Word]) -> Int {
+  if taught.has(word) { 0 } else { 1 }
+}
 
 // The first model tries every way to spell a word, so it's only for short lines.
 fn price_to_spell(line: [Char], from: Int, to: Int, letters: [u8]) -> Int {
@@ -102,12 +107,12 @@ fn price_to_spell(line: [Char], from: Int, to: Int, letters: [u8]) -> Int {
   prices.min() else panic("the word fits")
 }
 
-fn by_trial(line: [Char], from: Int) -> WordPrices {
+fn by_trial(line: [Char], from: Int, taught: [Word]) -> WordPrices {
   var prices = WordPrices()
-  for word in lexicon.words {
+  for word in lexicon.words + taught {
     for to in from + word.spelling.size..=line.size {
       price = price_to_spell(line, from, to, word.spelling)
-      keep_lowest(edit prices, (to, word.part, word.sound()), price)
+      keep_lowest(edit prices, (to, word.part, word.sound()), (price, own_count(word, taught)))
     }
   }
 
@@ -115,12 +120,14 @@ fn by_trial(line: [Char], from: Int) -> WordPrices {
 }
 
 // The second fills in the usual table of edit distances, for each word in turn.
-fn by_table(line: [Char], from: Int) -> WordPrices {
+fn by_table(line: [Char], from: Int, taught: [Word]) -> WordPrices {
   impossible = 1_000_000
   to_discard = List.filled_by(line.size, at => price_to_discard(line, at))
   to_read = line.map(typed => List.filled_by(26, letter => price_to_read(typed, 'a' + u8(letter))))
   var prices = WordPrices()
-  for (part, sound), words in lexicon.words.group_by(word => (word.part, word.sound())) {
+  kinds =
+    (lexicon.words + taught).group_by(word => (word.part, word.sound(), own_count(word, taught)))
+  for (part, sound, own), words in kinds {
     var cheapest = List.filled(line.size, impossible)
     for word in words {
       letters = word.spelling.bytes
@@ -140,32 +147,43 @@ fn by_table(line: [Char], from: Int) -> WordPrices {
     }
 
     for at, price in cheapest {
-      if price < impossible { prices[(at + 1, part, sound)] = price }
+      if price < impossible {
+        keep_lowest(edit prices, (at + 1, part, sound), (price, own))
+      }
     }
   }
 
   prices
 }
 
-// Returns the lowest price of any grammatical poem, and the fewest words at that price.
-fn best_poem(line: [Char], word_prices: fn([Char], Int) -> WordPrices) -> (Int, Int)? {
-  var best = List.filled(line.size + 1, Map<State, (Int, Int)>())
-  best[0][:start] = (0, 0)
+// Returns the lowest price of any grammatical poem, the fewest words at that price, and the fewest
+// of those that weren't taught.
+fn best_poem(
+  line: [Char],
+  word_prices: fn([Char], Int, [Word]) -> WordPrices,
+  taught: [Word] = [],
+) -> (Int, Int, Int)? {
+  var best = List.filled(line.size + 1, Map<State, (Int, Int, Int)>())
+  best[0][:start] = (0, 0, 0)
   for from, typed in line {
     here = copy best[from]
-    offers = word_prices(line, from)
-    for state, (price, words) in here {
-      keep_lowest(edit best[from + 1], state, (price + price_to_discard(line, from), words))
+    offers = word_prices(line, from, taught)
+    for state, (price, words, own) in here {
+      keep_lowest(edit best[from + 1], state, (price + price_to_discard(line, from), words, own))
       if typed == ' ' and state != :start {
-        keep_lowest(edit best[from + 1], state, (price, words))
+        keep_lowest(edit best[from + 1], state, (price, words, own))
       }
 
       if ".,;:!?".char_list().has(typed) {
-        keep_lowest(edit best[from + 1], state.after(:stop, :consonant), (price, words))
+        keep_lowest(edit best[from + 1], state.after(:stop, :consonant), (price, words, own))
       }
 
-      for (to, part, sound), spelled in offers {
-        keep_lowest(edit best[to], state.after(part, sound), (price + spelled, words + 1))
+      for (to, part, sound), (spelled, more_own) in offers {
+        keep_lowest(
+          edit best[to],
+          state.after(part, sound),
+          (price + spelled, words + 1, own + more_own),
+        )
       }
     }
   }
@@ -175,9 +193,9 @@ fn best_poem(line: [Char], word_prices: fn([Char], Int) -> WordPrices) -> (Int, 
     .min()
 }
 
-fn found_poem(line: [Char]) -> (Int, Int) {
-  found = nearest(line)
-  (found.cost(), found.words().size)
+fn found_poem(line: [Char], taught: [Word] = []) -> (Int, Int, Int) {
+  found = nearest(line, taught)
+  (found.cost(), found.words().size, found.words().sum(word => own_count(word, taught)))
 }
 
 type ShortSize = Int where 1 <= it <= 9
@@ -190,7 +208,7 @@ test "no grammatical poem is cheaper than the one that's found, or as cheap in f
   set_time_limit(120s)
   line = mash(seed, size).char_list()
   expect best_poem(line, by_trial) == found_poem(line)
-  expect by_table(line, 0) == by_trial(line, 0)
+  expect by_table(line, 0, []) == by_trial(line, 0, [])
 }
 
 test "nor is one for these longer lines" {
@@ -215,6 +233,36 @@ test "nor for a long nap, a key held inside a word, or many short words" {
   set_time_limit(120s)
   line = each(mash(1, 120), "the ca{"a".repeat(70)}t sleeps", "igo".repeat(20) + "k").char_list()
   expect best_poem(line, by_table) == found_poem(line)
+}
+
+test "nor with taught words, and none is as good with more of them" (seed: u64) {
+  set_time_limit(120s)
+  taught = family_words(seed, 12)
+  line = each(garble(seed, 4, taught), garble(seed, 1, taught) + garble(seed, 2)).char_list()
+  expect best_poem(line, by_table, taught) == found_poem(line, taught)
+  expect_sound(line, nearest(line, taught))
+}
+
+test "nor for a kitten's line, with hundreds of taught words" (seed: u64, size: ShortSize) {
+  set_time_limit(120s)
+  taught = family_words(seed, 400)
+  line = mash(seed, size).char_list()
+  expect best_poem(line, by_trial, taught) == found_poem(line, taught)
+}
+
+test "taught words change no poem that has none of them" (seed: u64) {
+  taught = family_words(seed, 40)
+  line = mash(seed, 20).char_list()
+  found = nearest(line, taught)
+  expect found.words().any(word => taught.has(word)) or found == nearest(line)
+}
+
+test "a taught word wins a tie, but not against a nearer poem or one with fewer words" {
+  taught = lexicon.parse("mass: mulk\nadjective: alo ne")
+  expect read("mjlk") == "milk" and read("mjlk", taught) == "mulk"
+  expect read("milk", taught) == "milk"
+  expect read("alonecats", taught) == "alo ne cats"
+  expect read("catssitalonedeersat", taught) == "cats sit alone deer sat"
 }
 
 // This goes by the words, and not by the states of his grammar.
@@ -248,7 +296,7 @@ test "of two faultless readings, he takes the one with fewer words" {
 test "the search has a route for every word, from every state that allows it" {
   for source, state in states {
     var offered = Map<Size, State>()
-    for route in routes.filter(route => route.sources.has(source)) {
+    for route in own_routes.filter(route => route.sources.has(source)) {
       for word in route.words { offered[word] = states[route.target] }
     }
 
