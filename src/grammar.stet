@@ -4,7 +4,7 @@
 //     sentences = sentence {[stop] [conjunction] sentence} [stop]
 //     sentence  = subject [modal | "did"] predicate {preposition object}
 //     predicate = intransitive [adverb] | transitive object | linking adjective
-//     phrase    = [determiner] [modifier [modifier]] noun
+//     phrase    = [determiner] [modifier [modifier]] noun | name
 //     modifier  = adjective | attributive
 //
 // A subject or an object is a phrase or a pronoun. Verbs agree with their subjects, and determiners
@@ -21,6 +21,7 @@ pub type Form = sleep | sleeps | slept | am | are | was | be
 
 pub type Part =
   | noun(Number)
+  | name
   | adjective
   | attributive  // an adjective that stands only before a noun, such as "mere"
   | determiner(Determiner)
@@ -125,6 +126,25 @@ spec fn needs_noun(state: State, words: Int) -> Bool {
   }
 }
 
+// A name stands just where "the cat" could, and the poem goes on from it in the same way.
+claim every state: State, sound: Sound {
+  state.after(:name, sound)
+    == if state.after(:determiner(:the), :consonant) is some(waiting) {
+      waiting.after(:noun(:singular), :consonant)
+    } else {
+      none
+    }
+}
+
+// It never follows a determiner or an adjective in the same phrase.
+claim every state: State, part: Part, sound: Sound, next_sound: Sound {
+  if part is :determiner(_) | :adjective | :attributive
+      and state is not :wants_adjective
+      and state.after(part, sound) is some(waiting) {
+    waiting.after(:name, next_sound) is none
+  }
+}
+
 fn after_subject(subject: Subject, part: Part) -> State? {
   if subject is not :may | :did {
     if part is :modal { return :wants_verb(:may) }
@@ -156,6 +176,7 @@ fn Phrase.after(self, part: Part, sound: Sound) -> State? {
       :in_phrase(Phrase { role: @role, determiner, adjectives: @adjectives + 1 })
     }
     :noun(number) => @after_noun(number)
+    :name if is_empty => Phrase { ..self, determiner: :the }.after_noun(:singular)
     else => none
   }
 }

@@ -4,6 +4,7 @@ table part_of(word: Str) -> Part {
   "cat" or "owl"   => :noun(:singular)
   "cats" or "owls" => :noun(:plural)
   "milk"           => :noun(:mass)
+  "miso" or "ada"  => :name
   "sad" or "old"   => :adjective
   "the"            => :determiner(:the)
   "a"              => :determiner(:a)
@@ -71,6 +72,27 @@ test "what isn't English is refused" {
       "cats sleep . .",
     )
   )
+}
+
+test "a name stands where \"the cat\" could, with no determiner or adjective" {
+  name = each("miso", "ada")
+  for poem in [
+    "_",
+    "o , _ !",
+    "_ sleeps",
+    "_ may be sad",
+    "i saw _",
+    "i sleep on _ and _ saw _",
+    "i am sad _ sleeps",
+  ] {
+    expect accepts(poem.replace("_", name))
+  }
+
+  for poem in [
+    "the _", "a _", "an _", "sad _", "_ sleep", "_ _", "_ cat", "i am _", "i saw old _",
+  ] {
+    expect not accepts(poem.replace("_", name))
+  }
 }
 
 // Says whether the editor's own vocabulary allows this poem, taking each word in any of its senses.

@@ -24,7 +24,11 @@ pub fn Word.sound(self) -> Sound {
 }
 
 pub fn Word.in_print(self) -> Text {
-  if @spelling is "i" | "o" { @spelling.upper_ascii() } else { @spelling }
+  if @part is :name or @spelling is "i" | "o" {
+    @spelling[..1].upper_ascii() + @spelling[1..]
+  } else {
+    @spelling
+  }
 }
 
 const source: [u8] = embed "lexicon.txt"
@@ -98,6 +102,7 @@ table uninflected(kind: Str) -> Part? {
   "conjunction"       => :conjunction
   "cry"               => :cry
   "adverb"            => :adverb
+  "name"              => :name
   "mass"              => :noun(:mass)
   "adjective"         => :adjective
   "attributive"       => :attributive

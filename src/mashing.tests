@@ -46,11 +46,12 @@ pub fn family_words(seed: u64, size: Size) -> List<Word> {
   List.filled_by(size, _ => {
     var word = lexicon.words[rng.below(lexicon.words.size)]
     other = lexicon.words[rng.below(lexicon.words.size)]
-    match rng.below(5) {
+    match rng.below(6) {
       0 => word.spelling = other.spelling
       1 => word.spelling = word.spelling + other.spelling
       2 => word.spelling = word.spelling[1..] + other.spelling[..1]
       3 => word.said = other.sound()
+      4 => word.part = :name
       else => word.theme = other.theme
     }
 

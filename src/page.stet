@@ -70,7 +70,7 @@ pub fn Page.new(reading: Reading, confession: Text?) -> Page {
       cost: reading.cost(),
     },
     motifs: reading.words()
-      .filter_map(word => word.theme.map(theme => Motif { word: word.spelling, theme })),
+      .filter_map(word => word.theme.map(theme => Motif { word: word.in_print(), theme })),
     manner: manner_of(marked),
   }
 }

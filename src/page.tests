@@ -1,3 +1,4 @@
+import ./lexicon
 import ./mashing { admissions, mash, unquote }
 import ./search
 
@@ -74,6 +75,13 @@ test "a page lists every word that has a theme" {
   expect page_for("the cat saw mice and I eat ham near mice").motifs
       .map(motif => "{motif.word}:{motif.theme.name}")
     == ["mice:hunt", "eat:hunger", "ham:hunger", "mice:hunt"]
+}
+
+test "a name has its capital on the page, and is listed only if it has a theme" {
+  taught = lexicon.parse("name: miso\n[love]\nname: mummy")
+  poem = Page(search.nearest("miso hugs mummy".char_list(), taught), none)
+  expect poem.footnotes.map(note => note.word) == ["Miso", "hugs", "Mummy"]
+  expect poem.motifs.map(motif => "{motif.word}:{motif.theme.name}") == ["hugs:love", "Mummy:love"]
 }
 
 test "a page records how its line was typed" {

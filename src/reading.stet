@@ -123,4 +123,8 @@ pub fn Reading.words(self) -> List<Word> {
   @pieces.filter_map(piece => if piece.sense is :word(word) { some(word) } else { none })
 }
 
+pub fn Reading.names(self) -> List<Text> {
+  @words().filter(word => word.part is :name).map(word => word.in_print())
+}
+
 pub fn Reading.wording(self) -> Text { @words().map(word => word.in_print()).join(" ") }

@@ -133,10 +133,13 @@ const openings: List<Text> = [
   "Ode to", "Lines on", "Elegy for", "Concerning", "In Praise of", "Against",
 ]
 
-// Names the poem for its longest noun, or the longest that has a theme.
+// Names the poem for its first name, or else its longest noun, or the longest that has a theme.
 pub fn title(reading: Reading) -> Text {
+  opening = openings[reading.cost() % openings.size]
+  if reading.names().first() is some(name) { return "{opening} {name}" }
+
   nouns = reading.words().filter(word => word.part is :noun(_))
   noun = nouns.max_by(word => (word.theme is not none, word.spelling.size)) else return "Fragment"
   article = if noun.part is :noun(:singular) { "the " } else { "" }
-  "{openings[reading.cost() % openings.size]} {article}{capitalized(noun.spelling)}"
+  "{opening} {article}{capitalized(noun.spelling)}"
 }

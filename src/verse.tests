@@ -1,3 +1,4 @@
+import ./lexicon
 import ./mashing { mash }
 import ./search
 
@@ -38,4 +39,11 @@ test "a poem is named for a noun" {
   expect title(search.nearest("the kitten saw a moth".char_list())) == "Ode to the Moth"
   expect title(search.nearest("milk".char_list())) == "Ode to Milk"
   expect title(search.nearest("i weep".char_list())) == "Fragment"
+}
+
+test "a name has a capital, and the poem is named for the first one" {
+  taught = lexicon.parse("name: miso jo\n[love]\nname: grandmother")
+  found = search.nearest("the sardine saw jo and miso saw grandmother".char_list(), taught)
+  expect lines(found) == ["The¹ sardine² saw³ Jo⁴", "and⁵ Miso⁶ saw⁷ Grandmother.⁸"]
+  expect title(found) == "Ode to Jo"
 }
