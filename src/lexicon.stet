@@ -31,6 +31,11 @@ pub fn Word.in_print(self) -> Text {
   }
 }
 
+// Mashing seldom spells a name, so whenever he's looking for a theme, every name counts as on it.
+pub fn Word.is_sought(self, themes: [Theme]) -> Bool {
+  themes.any(theme => @theme == theme or @part is :name)
+}
+
 const source: [u8] = embed "lexicon.txt"
 pub const words: List<Word> = parse(source.utf8() else panic("the vocabulary isn't UTF-8"))
 

@@ -8,7 +8,7 @@ import ./reading { Division, Reading, Sense }
 // Of the cheapest readings, returns one with the fewest words, and then the most taught ones.
 pub fn nearest(line: [Char], taught: [Word] = []) -> Reading { favoring(line, [], 0, taught) }
 
-// Returns the reading that would be cheapest if each word on these themes took `pull` off its cost.
+// Returns the reading that would be cheapest if each word that these themes seek took `pull` off.
 pub fn favoring(line: [Char], themes: [Theme], pull: Int, taught: [Word] = []) -> Reading {
   require line.size > 0
   claim result.typed() == line
@@ -143,9 +143,7 @@ fn Search.new(line_size: Size, themes: [Theme], pull: Int, taught: [Word]) -> Se
   scale = line_size + 1
   words = lexicon.words + taught
   routes = own_routes + find_routes(taught, first: lexicon.words.size)
-  word_scores = words.map(word => {
-    if word.theme is some(theme) and themes.has(theme) { -pull * scale } else { 1 }
-  })
+  word_scores = words.map(word => if word.is_sought(themes) { -pull * scale } else { 1 })
 
   var start = List.filled(states.size, Arrival {})
   start[0].trail.score = 0

@@ -1,6 +1,6 @@
 // How the editor's theories bend a reading, and how far they may.
 import ./career
-import ./lexicon { Theme }
+import ./lexicon { Theme, Word }
 import ./page { Page }
 import ./reading { Reading }
 import ./search
@@ -84,11 +84,11 @@ fn allowance(nearest_cost: Int) -> Int { min(nearest_cost / 4, max_bend) }
 
 pub data Verdict { chosen: Reading, nearest: Reading }
 
-pub fn judge(line: [Char], themes: [Theme]) -> Verdict {
+pub fn judge(line: [Char], themes: [Theme], taught: [Word] = []) -> Verdict {
   require line.size > 0
   claim result.chosen.typed() == line
   claim result.chosen.is_earned() and result.chosen.is_grammatical()
-  claim result.nearest == search.nearest(line)
+  claim result.nearest == search.nearest(line, taught)
   claim if themes.is_empty() { result.chosen == result.nearest }
 
   // A theory adds at most 6 to the cost, and at most a quarter.
@@ -102,7 +102,7 @@ pub fn judge(line: [Char], themes: [Theme]) -> Verdict {
   // Someone who types a faultless line is never corrected for the sake of a theory.
   claim if result.nearest.is_faultless() { result.chosen.is_faultless() }
 
-  nearest = search.nearest(line)
+  nearest = search.nearest(line, taught)
   if themes.is_empty() { return Verdict { chosen: nearest, nearest } }
 
   // A pull acts on every favored word, so it can overshoot. Then he tries a weaker one.
@@ -110,7 +110,7 @@ pub fn judge(line: [Char], themes: [Theme]) -> Verdict {
   var pulls: List<Int> = [limit, limit / 2, limit / 4, 0]
   pulls.dedup()
   for pull in pulls {
-    bent = search.favoring(line, themes, pull)
+    bent = search.favoring(line, themes, pull, taught)
     if evidence(bent, themes).size <= evidence(nearest, themes).size { break }
     if bent.cost() <= nearest.cost() + limit { return Verdict { chosen: bent, nearest } }
   }
@@ -118,31 +118,30 @@ pub fn judge(line: [Char], themes: [Theme]) -> Verdict {
   Verdict { chosen: nearest, nearest }
 }
 
+// While he's looking for any theme, a name counts as being on it.
 spec fn words_on(reading: Reading, themes: [Theme]) -> Int {
-  reading.words().count(word => word.theme is some(theme) and themes.has(theme))
+  reading.words().count(word => {
+    (word.theme is some(theme) and themes.has(theme)) or (word.part is :name and themes.size > 0)
+  })
 }
 
-// Returns the theme of each word that bears his theory out.
-fn evidence(reading: Reading, themes: [Theme]) -> List<Theme> {
+// Returns the words that bear his theory out.
+fn evidence(reading: Reading, themes: [Theme]) -> List<Word> {
   claim result.size == words_on(reading, themes)
 
-  words = reading.words()
-  proof themes_count_words(words, themes)
-  words.filter_map(word => word.theme).filter(theme => themes.has(theme))
-}
-
-proof fn themes_count_words(words: [lexicon.Word], themes: [Theme]) {
-  claim words.filter_map(word => word.theme).filter(theme => themes.has(theme)).size
-    == words.count(word => word.theme is some(theme) and themes.has(theme))
-
-  if words.size > 0 { themes_count_words(words[..words.size - 1], themes) }
+  reading.words().filter(word => word.is_sought(themes))
 }
 
 // He owns up whenever a theory has changed the words.
 pub fn Verdict.confession(self, themes: [Theme]) -> Text? {
   if @chosen.wording() == @nearest.wording() { return none }
   borne_out = evidence(@chosen, themes)
-  topics = themes.filter(theme => borne_out.has(theme)).map(theme => theme.topic).join(" and ")
+  var topics = List<Text>()
+  for theme in themes {
+    if borne_out.any(word => word.theme == theme) { topics.push(theme.topic) }
+  }
+
+  topics += Set.of(@chosen.names()).keys()
   bend = @chosen.cost() - @nearest.cost()
   price = if bend == 0 {
     "no more liberties"
@@ -151,5 +150,6 @@ pub fn Verdict.confession(self, themes: [Theme]) -> Text? {
   }
 
   rival = "Professor Dachshund, who merely counts keys, reads \"{@nearest.wording()}\"."
-  "{rival} He forgets the poet's preoccupation with {topics}. I take {price} than he does."
+  preoccupation = topics.join(" and ")
+  "{rival} He forgets the poet's preoccupation with {preoccupation}. I take {price} than he does."
 }

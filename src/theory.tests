@@ -1,4 +1,4 @@
-import ./mashing { mash, pages_on }
+import ./mashing { family_words, garble, mash, pages_on }
 
 test "a theory tips a close reading" {
   verdict = judge("asdfghjkl;".char_list(), [:hunt])
@@ -47,6 +47,54 @@ test "a theory bends a reading only a little, and only toward itself" (seed: u64
   } else {
     expect verdict.chosen.wording() == rival
   }
+}
+
+const family: List<Word> = lexicon.parse("name: miso jo\n[love]\nname: mummy\n[ruin]\nmass: catnip")
+
+test "he looks for a name whenever he's looking for a theme, and only then" {
+  line = "kudp".char_list()
+  expect judge(line, [], family).chosen.wording() == "mud"
+
+  themes: List<Theme> = [each(Theme.sleep, :hunt, :love, :home)]
+  verdict = judge(line, themes, family)
+  expect verdict.chosen.wording() == "Miso"
+  expect verdict.confession(themes)
+    == "Professor Dachshund, who merely counts keys, reads \"mud\". He forgets the poet's preoccupation with Miso. I take 1 more liberty than he does."
+}
+
+test "he looks for a taught word on its own theme, and on no other" {
+  taught = lexicon.parse("[ruin]\nmass: miso")
+  expect judge("kudp".char_list(), [:ruin], taught).chosen.wording() == "miso"
+  expect judge("kudp".char_list(), [:love], taught).chosen.wording() == "mud"
+}
+
+fn preoccupation(line: Str, themes: [Theme]) -> Text {
+  confession = judge(line.char_list(), themes, family).confession(themes) else panic("he owns up")
+  (confession.cut_text("preoccupation with ").1 else panic("he says why")).cut('.').0
+}
+
+test "he lists themes and then names, each once, and only those that the poem has" {
+  line = "mummy saw miso and mummy saw catnip and i saw kudp"
+  expect preoccupation(line, [:night]) == "Mummy and Miso"
+  expect preoccupation(line, [:night, :love]) == "love and Mummy and Miso"
+  expect preoccupation(line, [:ruin, :love]) == "ruin and love and Mummy and Miso"
+}
+
+test "with any taught words, he bends no further, and names what he bent toward" (
+  seed: u64,
+  theme: Theme,
+) {
+  set_time_limit(120s)
+  taught = family_words(seed, 200)
+  line = each(mash(seed, 16), garble(seed, 3, taught)).char_list()
+  verdict = judge(line, [theme], taught)
+  bend = verdict.chosen.cost() - search.nearest(line, taught).cost()
+  expect 0 <= bend <= 6 and 4 * bend <= verdict.nearest.cost()
+
+  confession = verdict.confession([theme]) else return
+  words = verdict.chosen.words()
+  expect not confession.contains("with .")
+  expect confession.contains("with {theme.topic}") == words.any(word => word.theme == theme)
 }
 
 // Returns a career that has this many poems on each theme in turn.
