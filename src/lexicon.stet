@@ -61,7 +61,7 @@ fn parse_heading(line: Str) -> Theme? {
   Theme.all.first_where(theme => line == "[{theme.name}]") else panic("an unknown theme")
 }
 
-fn forms(kind: Str, entry: Str) -> List<(Text, Part)> {
+pub fn forms(kind: Str, entry: Str) -> List<(Text, Part)> {
   (base, irregular) = entry.cut('/')
   with_s: Text = if irregular is some(form) { form } else { add_s(base) }
   if kind == "noun" { return [(base, :noun(:singular)), (with_s, :noun(:plural))] }

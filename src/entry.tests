@@ -1,0 +1,95 @@
+fn read(arguments: Str) -> Entry? { parse(arguments.words().list()) }
+
+fn taught(arguments: Str) -> List<Word> { (read(arguments) else panic("it's an entry")).words() }
+
+test "an entry is printed as it was given, in small letters, one space apart" {
+  expect read(" NOUN  An\tHour/HOURS Night ")?.text() == "noun an hour/hours night"
+
+  arguments = each(
+    "name miso",
+    "name an",
+    "name an love",
+    "noun a cat",
+    "noun an",
+    "noun goose/geese",
+    "noun {"x".repeat(20)}/{"y".repeat(20)}",
+    "mass love love",
+    "adjective an honest",
+    "verb do/does",
+    "transitive boop hunt",
+    "adverb up",
+    "cry mrrp hunger",
+  )
+
+  expect read(arguments)?.text() == arguments
+}
+
+test "anything else isn't an entry" {
+  arguments = each(
+    "",
+    "name",
+    "miso",
+    "intransitive zoom",
+    "attributive utter",
+    "name m",
+    "noun a",
+    "name {"x".repeat(21)}",
+    "name mis0",
+    "name zoë",
+    "name miso cats",
+    "name miso none",
+    "name miso love love",
+    "noun a unicorn love love",
+    "noun a a unicorn",
+    "noun the unicorn",
+    "noun goose/",
+    "noun /geese",
+    "noun goose/g",
+    "noun goose/{"x".repeat(21)}",
+    "noun goose/geese/geeses",
+  )
+
+  expect read(arguments) is none
+}
+
+test "only a noun or an adjective takes an article, and only a noun or a verb takes a slash" {
+  article = each("a", "an")
+  kinds = Kind.all.map(kind => kind.name)
+  expect kinds.filter(kind => read("{kind} {article} umm") is not none) == ["noun", "adjective"]
+  expect kinds.filter(kind => read("{kind} umm/umms") is not none) == ["noun", "verb", "transitive"]
+}
+
+test "a taught word is just like one of his own of that kind" {
+  (arguments, own) = each(
+    ("noun kitten", "kitten kittens"),
+    ("noun box home", "box boxes"),
+    ("noun lily", "lily lilies"),
+    ("noun mouse/mice hunt", "mouse mice"),
+    ("mass milk hunger", "milk"),
+    ("adjective old", "old"),
+    ("verb sit", "sit sits"),
+    ("verb go", "go goes"),
+    ("transitive chase hunt", "chase chases"),
+    ("transitive have/has", "have has"),
+    ("adverb softly", "softly"),
+    ("cry alas", "alas"),
+  )
+
+  expect taught(arguments) == lexicon.words.filter(word => own.words().has(word.spelling))
+}
+
+test "a word begins with the sound of its first letter, unless I give its article" {
+  kind = each("noun", "adjective")
+  expect taught("{kind} {each("urchin", "an hour")}")[0].sound() == :vowel
+  expect taught("{kind} {each("hour", "a unicorn")}")[0].sound() == :consonant
+}
+
+test "in \"noun an love\", the word is \"love\"" {
+  expect taught("noun an love")[0].spelling == "love"
+}
+
+test "any entry gives him its word, with its theme" (entry: Entry) {
+  words = entry.words()
+  expect words[0].spelling == entry.word and words.all(word => word.theme == entry.theme)
+  expect read(entry.text())?.text() == entry.text()
+}
