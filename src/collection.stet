@@ -1,5 +1,8 @@
-// The published works, in all their editions. This is all that's saved.
+// The published works, in all their editions, and the words that he's been taught. This is all
+// that's saved.
 import json { Json }
+import ./dictionary { Dictionary }
+import ./entry { Entry }
 import ./page { Page }
 
 // A page, and the edition that it first appeared in.
@@ -8,7 +11,11 @@ data Printing { edition: Int, page: Page }
 // One manuscript's printings, oldest first.
 data Work { printings: List<Printing> } where printings.size > 0
 
-pub type Collection { pub readonly edition: Int, works: List<Work> }
+pub type Collection {
+  pub readonly edition: Int,
+  works: List<Work>,
+  pub readonly dictionary: Dictionary = Dictionary(),
+}
   // A file is tested for the first four of these claims.
   // Every page is from an edition that's out, and quotes a line.
   claim every work in @works {
@@ -112,3 +119,9 @@ pub fn Collection.reissue(edit self, pages: [Page]) {
     }
   }
 }
+
+// Returns false if there's no room.
+pub fn Collection.teach(edit self, take entry: Entry) -> Bool { @dictionary.teach(entry) }
+
+// Returns the entries that were removed.
+pub fn Collection.forget(edit self, word: Str) -> List<Entry> { @dictionary.forget(word) }

@@ -1,6 +1,6 @@
 import json
 import ./footnotes { Footnote }
-import ./mashing { pages_on }
+import ./mashing { nth_spelling, pages_on }
 
 // This is saved just as a collection is, but it can hold anything.
 data Unchecked { edition: Int, works: List<Work> }
@@ -52,4 +52,40 @@ test "a file is refused, unless it reads as a series of editions of the same man
 test "an empty collection is in its first edition" {
   expect load(1, []) == Collection()
   expect load(each(-1, 0, 2), []) is none
+}
+
+fn load_entries(entries: Str) -> List<Text>? {
+  saved = `{"edition":1,"works":[],"dictionary":{"entries":[` + entries + "]}}"
+  some(decode(saved).dictionary.entries.map(entry => entry.text())) catch _ { none }
+}
+
+test "a file has its dictionary, or an empty one if it's from before he could be taught" {
+  goose = `{"kind":"noun","article":"a","word":"goose","with_s":"geese","theme":"hunt"}`
+  expect load_entries(goose + `,{"kind":"verb","word":"goose"}`)
+    == some(["noun a goose/geese hunt", "verb goose"])
+  expect decode(`{"edition":1,"works":[]}`) == Collection()
+}
+
+test "a file with an impossible entry is refused" {
+  entries = each(
+    `{"kind":"name","word":""}`,
+    `{"kind":"name","word":"m"}`,
+    `{"kind":"name","word":"Miso"}`,
+    `{"kind":"name","word":"misomisomisomisomisom"}`,
+    `{"kind":"noun","word":"goose/geese"}`,
+    `{"kind":"noun","word":"goose","with_s":"g33se"}`,
+    `{"kind":"name","word":"miso","with_s":"misos"}`,
+    `{"kind":"name","article":"a","word":"miso"}`,
+    `{"kind":"modal","word":"ought"}`,
+    `{"kind":"name","word":"miso","theme":"cats"}`,
+    `{"kind":"name","word":"miso"},{"kind":"cry","word":"mrrp"},{"kind":"name","word":"miso","theme":"love"}`,
+  )
+
+  expect load_entries(entries) is none
+}
+
+test "so is one with more than 200 entries" {
+  entries = List.filled_by(201, at => `{"kind":"cry","word":"_"}`.replace("_", nth_spelling(at)))
+  expect load_entries(entries[..200].join(",")) is not none
+  expect load_entries(entries.join(",")) is none
 }

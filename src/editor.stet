@@ -2,7 +2,7 @@
 import ./career
 import ./collection { Collection }
 import ./footnotes
-import ./lexicon { Theme }
+import ./lexicon { Theme, Word }
 import ./page { Page, paragraph }
 import ./reading { Reading }
 import ./search
@@ -24,9 +24,9 @@ spec fn bends_little(poem: Page, nearest: Reading) -> Bool {
   poem.tally.cost <= nearest.liberties() + 6 and 4 * poem.tally.cost <= 5 * nearest.liberties()
 }
 
-spec fn is_fair_revision(now: Page, was: Page) -> Bool {
+spec fn is_fair_revision(now: Page, was: Page, taught: [Word]) -> Bool {
   if was.original().char_list() returns line {
-    if search.nearest(line) returns nearest {
+    if search.nearest(line, taught) returns nearest {
       is_faithful(now, line) and bends_little(now, nearest)
     }
   }
@@ -41,20 +41,22 @@ spec fn keeps_editions(now: Collection, was: Collection) -> Bool {
   }
 }
 
-fn edit_poem(manuscript: Str, themes: [Theme]) -> Page {
+fn edit_poem(manuscript: Str, themes: [Theme], taught: [Word]) -> Page {
   // The footnotes give back exactly what was typed.
   claim result.original() == manuscript
   claim result.tally.total() == manuscript.char_list().size
   claim is_faithful(result, manuscript.char_list())
-  claim bends_little(result, search.nearest(manuscript.char_list()))
-  claim if themes.is_empty() { result.presents(search.nearest(manuscript.char_list())) }
+  claim bends_little(result, search.nearest(manuscript.char_list(), taught))
+  claim if themes.is_empty() {
+    result.presents(search.nearest(manuscript.char_list(), taught))
+  }
 
   // A faultless line is printed with nothing corrected or discarded, whatever the theory.
-  claim if search.nearest(manuscript.char_list()).is_faultless() {
+  claim if search.nearest(manuscript.char_list(), taught).is_faultless() {
     result.tally.corrected == 0 and result.tally.discarded == 0
   }
 
-  verdict = theory.judge(manuscript.char_list(), themes)
+  verdict = theory.judge(manuscript.char_list(), themes, taught)
   poem = Page(verdict.chosen, verdict.confession(themes))
   proof utf8_back(poem.original(), manuscript)
 
@@ -68,19 +70,20 @@ fn edit_poem(manuscript: Str, themes: [Theme]) -> Page {
 
 pub fn publish(edit works: Collection, manuscript: Str) -> List<Text> {
   spec former = (old works).pages()
-  spec added = edit_poem(manuscript, theory.expected_themes(former))
+  spec taught = (old works).dictionary.words()
+  spec added = edit_poem(manuscript, theory.expected_themes(former), taught)
 
   // It adds one page, which was read for the themes that he expects, and keeps to the rules.
   claim works.edition == old works.edition and keeps_editions(works, old works)
   claim works.present() == former + [added]
   claim added.original() == manuscript and is_faithful(added, manuscript.char_list())
-  claim bends_little(added, search.nearest(manuscript.char_list()))
+  claim bends_little(added, search.nearest(manuscript.char_list(), taught))
 
   // That page is the one that's shown.
   claim added.lines(former.size + 1).is_prefix_of(result)
 
   earlier = works.pages()
-  poem = edit_poem(manuscript, theory.expected_themes(earlier))
+  poem = edit_poem(manuscript, theory.expected_themes(earlier), works.dictionary.words())
   works.publish(poem)
 
   var lines = poem.lines(earlier.size + 1)
@@ -96,37 +99,39 @@ pub fn publish(edit works: Collection, manuscript: Str) -> List<Text> {
 // Reads every manuscript again, and issues a new edition if any poem comes out differently.
 pub fn revise(edit works: Collection) -> List<Text> {
   spec earlier = (old works).pages()
+  spec known = (old works).dictionary.words()
   claim works.present().size == earlier.size and keeps_editions(works, old works)
 
   // Each poem is read for its own themes, and is replaced just if its verse comes out differently.
   claim every at, was in earlier {
-    reread = edit_poem(was.original(), theory.in_hindsight(earlier)[at])
+    reread = edit_poem(was.original(), theory.in_hindsight(earlier)[at], known)
     works.present()[at] == if reread.verse == was.verse { was } else { reread }
   }
 
   // A page that's replaced keeps to the rules, with its bend measured from the nearest reading.
   claim every at, now in works.present() {
-    now == earlier[at] or is_fair_revision(now, earlier[at])
+    now == earlier[at] or is_fair_revision(now, earlier[at], known)
   }
 
   claim works.edition == old works.edition + if works.present() == earlier { 0 } else { 1 }
 
   former = works.pages()
   themes = theory.in_hindsight(former)
+  taught = works.dictionary.words()
   var pages = copy former, changes = List<Text>()
   for at, was in former {
     invariant every done, poem in pages {
-      poem == former[done] or is_fair_revision(poem, former[done])
+      poem == former[done] or is_fair_revision(poem, former[done], taught)
     }
 
     invariant changes.is_empty() == (pages == former)
     invariant pages[at..] == former[at..]
     invariant every done in 0..at {
-      reread = edit_poem(former[done].original(), themes[done])
+      reread = edit_poem(former[done].original(), themes[done], taught)
       pages[done] == if reread.verse == former[done].verse { former[done] } else { reread }
     }
 
-    now = edit_poem(was.original(), themes[at])
+    now = edit_poem(was.original(), themes[at], taught)
     if now.verse == was.verse { continue }
     changes += ["", "No. {at + 1}. {now.title}"]
     changes += paragraph("was: {was.verse.join(" / ")}", indent: "    ")

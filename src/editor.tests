@@ -1,4 +1,5 @@
 import json
+import ./entry
 import ./mashing { mash }
 
 test "through a career with several editions, every page stays as it was published" (seed: u64) {
@@ -37,4 +38,21 @@ test "a revision reads each poem for its own period's theme, and not for the las
   expect pages[11].verse != pages[0].verse
   expect announcement.has("    was: {first.verse.join(" / ")}")
   expect announcement.has("    now: {pages[0].verse.join(" / ")}")
+}
+
+test "a new poem and a revision use the dictionary as it then is" {
+  var works = Collection()
+  for line in ["kudp", "i sleep", "i nap"] { _ = publish(edit works, line) }
+
+  expect works.teach(entry.parse(["name", "miso"]) else panic("it's an entry"))
+  _ = publish(edit works, "kudp")
+  expect works.pages().map(poem => poem.verse[0]) == ["Mud.¹", "I¹ sleep.²", "I¹ nap.²", "Miso.¹"]
+
+  _ = revise(edit works)
+  expect works.pages()[0] == works.pages()[3]
+  expect collection.decode(json.encode(works)) == works
+
+  _ = works.forget("miso")
+  _ = revise(edit works)
+  expect works.pages().map(poem => poem.verse[0]) == ["Mud.¹", "I¹ sleep.²", "I¹ nap.²", "Mud.¹"]
 }

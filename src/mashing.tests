@@ -59,6 +59,11 @@ pub fn family_words(seed: u64, size: Size) -> List<Word> {
   })
 }
 
+// Counts "aa", "ab", "ac" and so on.
+pub fn nth_spelling(number: Size) -> Text {
+  "{Char('a' + u8(number / 26))}{Char('a' + u8(number % 26))}"
+}
+
 // Returns pages that have these themes, and nothing else.
 pub fn pages_on(subjects: [List<Theme>]) -> List<Page> {
   subjects.map(themes => Page {
