@@ -1,6 +1,7 @@
 // What the editor does to the collection, and what he says about it.
 import ./career
 import ./collection { Collection }
+import ./entry { Entry }
 import ./footnotes
 import ./lexicon { Theme, Word }
 import ./page { Page, paragraph }
@@ -143,6 +144,23 @@ pub fn revise(edit works: Collection) -> List<Text> {
   works.reissue(pages)
   paragraph("Edition {works.edition}, purged of the errors of my predecessor, who was myself.")
     + changes
+}
+
+pub fn teach(edit works: Collection, entry: Entry) -> List<Text> {
+  if not works.teach(entry) { return ["My dictionary is full."] }
+  ["Added to my dictionary: {entry.text()}"]
+}
+
+pub fn forget(edit works: Collection, word: Str) -> List<Text> {
+  struck = works.forget(word)
+  if struck.is_empty() { return ["You never taught me that word."] }
+  struck.map(entry => "Struck from my dictionary: {entry.text()}")
+}
+
+pub fn taught_words(works: Collection) -> List<Text> {
+  entries = works.dictionary.entries
+  if entries.is_empty() { return ["You have taught me nothing."] }
+  entries.map(entry => entry.text())
 }
 
 pub fn essay(works: Collection) -> List<Text> {

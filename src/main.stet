@@ -38,6 +38,9 @@ fn answer(path: Path, typed: [u8]) -> List<Text>? {
     :revise => shelf.change(path, editor.revise)
     :read(number, edition) => editor.read(shelf.load(path), number, edition)
     :original(number) => editor.original(shelf.load(path), number)
+    :teach(entry) => shelf.change(path, (edit works) => editor.teach(edit works, entry))
+    :words => editor.taught_words(shelf.load(path))
+    :forget(word) => shelf.change(path, (edit works) => editor.forget(edit works, word))
   }
 }
 

@@ -405,3 +405,350 @@ test "a poem that arrives during a revision isn't lost" with scenarios {
     check_concurrent("", "", first_input: "/revise\n", second_input: "ham\n")
   })
 }
+
+test "he learns a name, and still has it in the next session" with scenarios {
+  with_tool(() => {
+    expect session("/words\n/teach name Miso\nmiso naps on the desk\n").trim_end() == """
+      You have taught me nothing.
+
+      Added to my dictionary: name miso
+
+      No. 1. Ode to Miso
+
+          Miso¹ naps² on³ the⁴ desk.⁵
+
+       1. Miso] ‹miso ›
+          Letter-perfect. Let my critics explain that.
+       2. naps] ‹naps ›
+          Here an editor can only stand aside.
+       3. on] ‹on ›
+          Exactly as typed. I had to sit down.
+       4. the] ‹the ›
+          So in the manuscript.
+       5. desk] ‹desk›
+          Letter-perfect. Let my critics explain that.
+
+      21 characters: 21 kept, 0 corrected, 0 discarded. Liberties taken: 0.
+      """
+
+    expect session("/words\ni love misp\n").trim_end() == """
+      name miso
+
+      No. 2. Concerning Miso
+
+          I¹ love² Miso.³
+
+       1. I] ‹i ›
+          So in the manuscript.
+       2. love] ‹love ›
+          Letter-perfect. Let my critics explain that.
+       3. Miso] ‹misp›
+          For ‹p› read o, adjacent, and hidden at the time by the tail.
+
+      11 characters: 10 kept, 1 corrected, 0 discarded. Liberties taken: 3.
+      """
+  })
+}
+
+test "a page changes only when /revise brings a name in or takes it out" with scenarios {
+  with_tool(() => {
+    expect session(
+      "i love mummy\n/teach name mummy\n/read 1\n/revise\n/forget Mummy\n/read 1\n/revise\n/read 1 2\n"
+    ).trim_end() == """
+      No. 1. Lines on Joy
+
+          I¹ love² my³ joy.⁴
+
+       1. I] ‹i ›
+          Here an editor can only stand aside.
+       2. love] ‹love ›
+          Exactly as typed. I had to sit down.
+       3. my] ‹mu›
+          For ‹u› read y, one key off; I was present, and saw the intention.
+       4. joy] ‹mmy›
+          For ‹m› read j, close enough to have been warmed by the same toe. For ‹m›
+          read o, two keys off, and demanded by the meter.
+
+      12 characters: 9 kept, 3 corrected, 0 discarded. Liberties taken: 13.
+
+      Added to my dictionary: name mummy
+
+      No. 1. Lines on Joy
+
+          I¹ love² my³ joy.⁴
+
+       1. I] ‹i ›
+          Here an editor can only stand aside.
+       2. love] ‹love ›
+          Exactly as typed. I had to sit down.
+       3. my] ‹mu›
+          For ‹u› read y, one key off; I was present, and saw the intention.
+       4. joy] ‹mmy›
+          For ‹m› read j, close enough to have been warmed by the same toe. For ‹m›
+          read o, two keys off, and demanded by the meter.
+
+      12 characters: 9 kept, 3 corrected, 0 discarded. Liberties taken: 13.
+
+      Edition 2, purged of the errors of my predecessor, who was myself.
+
+      No. 1. Ode to Mummy
+          was: I¹ love² my³ joy.⁴
+          now: I¹ love² Mummy.³
+
+      Struck from my dictionary: name mummy
+
+      No. 1. Ode to Mummy
+
+          I¹ love² Mummy.³
+
+       1. I] ‹i ›
+          Letter-perfect. Let my critics explain that.
+       2. love] ‹love ›
+          Here an editor can only stand aside.
+       3. Mummy] ‹mummy›
+          Exactly as typed. I had to sit down.
+
+      12 characters: 12 kept, 0 corrected, 0 discarded. Liberties taken: 0.
+
+      Edition 3, purged of the errors of my predecessor, who was myself.
+
+      No. 1. Lines on Joy
+          was: I¹ love² Mummy.³
+          now: I¹ love² my³ joy.⁴
+
+      No. 1. Ode to Mummy
+
+          I¹ love² Mummy.³
+
+       1. I] ‹i ›
+          Letter-perfect. Let my critics explain that.
+       2. love] ‹love ›
+          Here an editor can only stand aside.
+       3. Mummy] ‹mummy›
+          Exactly as typed. I had to sit down.
+
+      12 characters: 12 kept, 0 corrected, 0 discarded. Liberties taken: 0.
+      """
+  })
+}
+
+test "a taught word has its article and its form in -s" with scenarios {
+  with_tool(() => {
+    expect session(
+      "/teach noun a unicorn\n/teach  noun Goose/Geese\n/teach verb zoom\na unicorn zooms\ngeese zoom\n"
+    ).trim_end() == """
+      Added to my dictionary: noun a unicorn
+
+      Added to my dictionary: noun goose/geese
+
+      Added to my dictionary: verb zoom
+
+      No. 1. Ode to the Unicorn
+
+          A¹ unicorn² zooms.³
+
+       1. a] ‹a ›
+          Letter-perfect. Let my critics explain that.
+       2. unicorn] ‹unicorn ›
+          Here an editor can only stand aside.
+       3. zooms] ‹zooms›
+          Exactly as typed. I had to sit down.
+
+      15 characters: 15 kept, 0 corrected, 0 discarded. Liberties taken: 0.
+
+      No. 2. Ode to Geese
+
+          Geese¹ zoom.²
+
+       1. geese] ‹geese ›
+          Letter-perfect. Let my critics explain that.
+       2. zoom] ‹zoom›
+          Here an editor can only stand aside.
+
+      10 characters: 10 kept, 0 corrected, 0 discarded. Liberties taken: 0.
+      """
+  })
+}
+
+test "he keeps his own use of a word that's taught and forgotten" with scenarios {
+  with_tool(() => {
+    expect session("/teach name joy\ni love joy\n/forget joy\n/forget joy\ni love joy\n").trim_end()
+      == """
+        Added to my dictionary: name joy
+
+        No. 1. Ode to Joy
+
+            I¹ love² Joy.³
+
+         1. I] ‹i ›
+            Letter-perfect. Let my critics explain that.
+         2. love] ‹love ›
+            Here an editor can only stand aside.
+         3. Joy] ‹joy›
+            Exactly as typed. I had to sit down.
+
+        10 characters: 10 kept, 0 corrected, 0 discarded. Liberties taken: 0.
+
+        Struck from my dictionary: name joy
+
+        You never taught me that word.
+
+        No. 2. Ode to Joy
+
+            I¹ love² joy.³
+
+         1. I] ‹i ›
+            Letter-perfect. Let my critics explain that.
+         2. love] ‹love ›
+            Here an editor can only stand aside.
+         3. joy] ‹joy›
+            Exactly as typed. I had to sit down.
+
+        10 characters: 10 kept, 0 corrected, 0 discarded. Liberties taken: 0.
+        """
+  })
+}
+
+test "a taught word's theme counts toward the career, even once it's forgotten" with scenarios {
+  with_tool(() => {
+    expect session(
+      "/teach mass catnip love\ncatnip\ni need catnip\ni sit\n/forget catnip\n/career\n"
+    ).trim_end() == """
+      Added to my dictionary: mass catnip love
+
+      No. 1. Ode to Catnip
+
+          Catnip.¹
+
+       1. catnip] ‹catnip›
+          Letter-perfect. Let my critics explain that.
+
+      6 characters: 6 kept, 0 corrected, 0 discarded. Liberties taken: 0.
+
+      No. 2. Ode to Catnip
+
+          I¹ need² catnip.³
+
+       1. I] ‹i ›
+          Letter-perfect. Let my critics explain that.
+       2. need] ‹need ›
+          Here an editor can only stand aside.
+       3. catnip] ‹catnip›
+          Exactly as typed. I had to sit down.
+
+      13 characters: 13 kept, 0 corrected, 0 discarded. Liberties taken: 0.
+
+      No. 3. Fragment
+
+          I¹ sit.²
+
+       1. I] ‹i ›
+          Letter-perfect. Let my critics explain that.
+       2. sit] ‹sit›
+          Here an editor can only stand aside.
+
+      5 characters: 5 kept, 0 corrected, 0 discarded. Liberties taken: 0.
+
+      I now see that No. 1 opened the Classical Romantic Period. Type /career for my
+      argument.
+
+      Struck from my dictionary: mass catnip love
+
+      The Poet's Career
+
+      The poet's great subject is love, found in 2 of the 3 poems ("catnip"). The
+      poet denies it, and has left the room.
+
+      Nos. 1 to 3: the Classical Romantic Period ("catnip"). The spelling is so good
+      that some have suspected a human.
+      """
+  })
+}
+
+test "once he has a theory, he looks for names too" with scenarios {
+  with_tool(() => {
+    expect session("/teach name miso\ni sleep\ni nap\ni sit\nkudp\n").trim_end() == """
+      Added to my dictionary: name miso
+
+      No. 1. Fragment
+
+          I¹ sleep.²
+
+       1. I] ‹i ›
+          Letter-perfect. Let my critics explain that.
+       2. sleep] ‹sleep›
+          Here an editor can only stand aside.
+
+      7 characters: 7 kept, 0 corrected, 0 discarded. Liberties taken: 0.
+
+      No. 2. Fragment
+
+          I¹ nap.²
+
+       1. I] ‹i ›
+          Letter-perfect. Let my critics explain that.
+       2. nap] ‹nap›
+          Here an editor can only stand aside.
+
+      5 characters: 5 kept, 0 corrected, 0 discarded. Liberties taken: 0.
+
+      No. 3. Fragment
+
+          I¹ sit.²
+
+       1. I] ‹i ›
+          Letter-perfect. Let my critics explain that.
+       2. sit] ‹sit›
+          Here an editor can only stand aside.
+
+      5 characters: 5 kept, 0 corrected, 0 discarded. Liberties taken: 0.
+
+      I now see that No. 1 opened the Classical Slumber Period. Type /career for my
+      argument.
+
+      No. 4. Ode to Miso
+
+          Miso.¹
+
+       1. Miso] ‹kudp›
+          For ‹k› read m, the next key, which had a crumb on it. For ‹u› read i, one
+          key off; I was present, and saw the intention. For ‹d› read s, close
+          enough to have been warmed by the same toe. For ‹p› read o, a neighbor,
+          and so much more beautiful.
+
+      Professor Dachshund, who merely counts keys, reads "mud". He forgets the
+      poet's preoccupation with Miso. I take 1 more liberty than he does.
+
+      4 characters: 0 kept, 4 corrected, 0 discarded. Liberties taken: 12.
+      """
+  })
+}
+
+test "an entry is replaced in its place, and a word is forgotten in every kind" with scenarios {
+  with_tool(() => {
+    expect session(
+      "/teach verb zoom\n/teach cry mrrp\n/teach noun zoom\n/teach verb zoom hunt\n/words\n/forget zoom\n/forget cat\n/words\n/works\n"
+    ).trim_end() == """
+      Added to my dictionary: verb zoom
+
+      Added to my dictionary: cry mrrp
+
+      Added to my dictionary: noun zoom
+
+      Added to my dictionary: verb zoom hunt
+
+      verb zoom hunt
+      cry mrrp
+      noun zoom
+
+      Struck from my dictionary: verb zoom hunt
+      Struck from my dictionary: noun zoom
+
+      You never taught me that word.
+
+      cry mrrp
+
+      Nothing has been published. The world waits.
+      """
+  })
+}
