@@ -1,5 +1,6 @@
 // These tests run the real main on a simulated machine.
-import ./mashing { mash, unquote }
+import ./entry
+import ./mashing { mash, nth_spelling, unquote }
 import server/scenarios {
   becomes_true, start_command, CommandResult, check_all_or_nothing, check_concurrent, main_host,
   read_file, run_command, write_file,
@@ -750,5 +751,124 @@ test "an entry is replaced in its place, and a word is forgotten in every kind" 
 
       Nothing has been published. The world waits.
       """
+  })
+}
+
+test "the wrong arguments print the help, and teach him nothing" with scenarios {
+  with_tool(() => {
+    help = session("/help")
+    expect ["/teach KIND [a|an] WORD [THEME]", "/words", "/forget WORD"].all(
+      use => help.contains(use)
+    )
+    expect session(each("/teach name a miso", "/teach", "/words now", "/forget")) == help
+    expect read_file("collected-works.json") is none
+  })
+}
+
+test "each kind of taught word is read where his own would be" with scenarios {
+  with_tool(() => {
+    _ = session(
+      "/teach cry mrrp\n/teach adjective an honest\n/teach noun puppy\n/teach transitive squish"
+    )
+    _ = session("/teach mass catnip\n/teach verb do/does\n/teach adverb up\n/teach name miso")
+    printed = session("mrrp an honest puppy squishes catnip and miso does up near puppies")
+    expect verses(printed)
+      == ["Mrrp,¹ an² honest³ puppy⁴ squishes⁵ catnip⁶ / and⁷ Miso⁸ does⁹ up¹⁰ / near¹¹ puppies.¹²"]
+    expect printed.contains("Liberties taken: 0.")
+    expect not session(each("a honest puppy", "the miso", "a catnip", "i squish", "i do catnip"))
+      .contains("Liberties taken: 0.")
+  })
+}
+
+test "a name makes a favorite only if it has a theme" with scenarios {
+  with_tool(() => {
+    expect session("/teach name miso\nmiso\nmiso\nmiso\n/career").contains("I have no theory yet.")
+    expect session("/teach name mummy love\nmummy\nmummy\n/career")
+      .contains("great subject is love, found in 2 of the 5 poems (\"Mummy\").")
+  })
+}
+
+test "he says when his dictionary is full" with scenarios {
+  set_time_limit(120s)
+  with_tool(() => {
+    var works = Collection()
+    for number in 0..199 {
+      expect works.teach(entry.parse(["cry", nth_spelling(number)]) else panic("it's an entry"))
+    }
+
+    write_file("collected-works.json", json.encode(works))
+    expect session("/teach name miso") == "Added to my dictionary: name miso\n\n"
+    listed = session("/words")
+    expect session("/teach noun miso") == "My dictionary is full.\n\n"
+    expect session("/words") == listed
+    expect session("/teach cry aa love") == "Added to my dictionary: cry aa love\n\n"
+    expect session("/words") == listed.replace("cry aa\n", "cry aa love\n")
+  })
+}
+
+test "a session that's open uses a word from its next line, and another collection doesn't"
+    with scenarios {
+  with_tool(() => {
+    process = start_command("", has_terminal: true)
+    expect becomes_true(1s, () => process.stdout().contains("/quit"))
+    _ = session("/teach name miso")
+    process.type_text("miso\r")
+    expect becomes_true(1s, () => process.stdout().contains("No. 1. Ode to Miso"))
+    expect not run_command("toddler.json", input: "miso\n").stdout.contains("Miso")
+
+    _ = session("/forget miso")
+    process.type_text("miso\r/quit\r")
+    expect process.wait_for_exit(1s) == 0
+    expect not session("/read 2").contains("Miso")
+  })
+}
+
+test "two sessions that teach, forget or publish at once take turns" with scenarios {
+  set_time_limit(120s)
+  with_tool(() => {
+    _ = session("/teach name jo")
+    other = each("/teach cry mrrp\n", "/forget jo\n", "miso\n")
+    check_concurrent("", "", first_input: "/teach name miso\n", second_input: other)
+  })
+}
+
+test "whatever fails, a word is taught or forgotten whole or not at all" with scenarios {
+  set_time_limit(120s)
+  with_tool(() => {
+    _ = session("milk\n/teach noun zoom\n/teach verb zoom")
+    check_all_or_nothing("", input: each("/teach name miso\n", "/forget zoom\n"))
+  })
+}
+
+test "a change to the dictionary that can't be saved isn't announced" with scenarios {
+  with_tool(() => {
+    _ = session("/teach name jo")
+    saved = read_file("collected-works.json")
+    main_host().edit_disk((edit disk) => disk.free_bytes = 0)
+    outcome = run_command("", input: each("/teach name miso\n", "/forget jo\n"))
+    expect outcome.exit_code == 1 and outcome.stdout == ""
+    expect read_file("collected-works.json") == saved
+  })
+}
+
+test "a collection with an impossible entry is reported, and left as it is" with scenarios {
+  with_tool(() => {
+    _ = session("/teach name miso")
+    damaged = (read_file("collected-works.json") else panic("it was saved")).replace("miso", "mi5o")
+    write_file("collected-works.json", damaged)
+    outcome = run_command("", input: "/teach name jo\n")
+    expect outcome.exit_code == 1 and outcome.stdout == ""
+    expect outcome.stderr.starts_with("kitten: the collection can't be read: ")
+    expect read_file("collected-works.json") == damaged
+  })
+}
+
+test "a collection from an earlier release can be taught, and keeps its pages" with scenarios {
+  with_tool(() => {
+    write_file("collected-works.json", two_editions)
+    published = session("/read 1 1\n/read 1\n/works\n/career")
+    expect session("/words") == "You have taught me nothing.\n\n"
+    expect session("/teach mass asdf hunt\n/words").ends_with("\n\nmass asdf hunt\n\n")
+    expect session("/read 1 1\n/read 1\n/works\n/career") == published
   })
 }

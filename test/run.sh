@@ -6,6 +6,12 @@ expect_text() {
   grep -qF -- "$2" "$1" || { echo "expected '$2' in $1, but got: $(cat "$1")"; exit 1; }
 }
 
+expect_rebuilt() {
+  echo "$1" | "$PROGRAM" litter.json > out
+  rebuilt=$(sed -n 's/^ \{0,1\}[0-9][0-9]*\. [A-Za-z]*\] ‹\(.*\)›$/\1/p' out | tr -d '\n')
+  [ "$rebuilt" = "$1" ] || { echo "the footnotes don't rebuild a long line"; exit 1; }
+}
+
 echo 'asdfghjkl;' | "$PROGRAM" > out
 expect_text out 'A¹ deft² hill;³'
 
@@ -22,6 +28,19 @@ for title in Milk Ham Jam Cod Tuna Cream; do expect_text out "Ode to $title"; do
 
 # One falls asleep on the keys, for longer than a terminal's line, while the editor has a theory.
 line=$(awk 'BEGIN { for (i = 0; i < 400; i++) printf "sdfkljjjjj;weroiu %d vbn", i }')
-echo "$line" | "$PROGRAM" litter.json > out
-rebuilt=$(sed -n 's/^ \{0,1\}[0-9][0-9]*\. [A-Za-z]*\] ‹\(.*\)›$/\1/p' out | tr -d '\n')
-[ "$rebuilt" = "$line" ] || { echo "the footnotes don't rebuild a long line"; exit 1; }
+expect_rebuilt "$line"
+
+# Six people teach him at once, and he learns every word.
+for name in miso mummy daddy granny bo ada; do
+  echo "/teach name $name" | "$PROGRAM" litter.json > "$name.out" &
+done
+wait
+echo /words | "$PROGRAM" litter.json > out
+for name in miso mummy daddy granny bo ada; do expect_text out "name $name"; done
+
+# The nap again, with the dictionary full of what's slowest to search, the longest adjectives.
+awk 'BEGIN {
+  for (i = 0; i < 195; i++) printf "/teach adjective sdfkljweroiuvbnsdf%c%c\n", 97 + i / 26, 97 + i % 26
+}' | "$PROGRAM" litter.json > out
+expect_text out 'My dictionary is full.'
+expect_rebuilt "$line"
