@@ -24,6 +24,21 @@ pub fn Dictionary.new() -> Dictionary { Dictionary { entries: [] } }
 
 // Returns false if there's no room.
 pub fn Dictionary.teach(edit self, take entry: Entry) -> Bool {
+  // An entry for the same word and kind is replaced in its place, however full the dictionary is.
+  claim every at, known in old @entries {
+    if known.word == (old entry).word and known.kind == (old entry).kind {
+      result and @entries == (old @entries)[..at] + [old entry] + (old @entries)[at + 1..]
+    }
+  }
+
+  // Any other goes last, unless there are 200 already.
+  claim if not (old @entries).any(
+    known => known.word == (old entry).word and known.kind == (old entry).kind
+  ) {
+    result == (old @entries.size < 200)
+      and @entries == if result { old @entries + [old entry] } else { old @entries }
+  }
+
   if @entries.find_where(known => known.word == entry.word and known.kind == entry.kind)
       is some(at) {
     @entries[at] = entry
@@ -38,6 +53,9 @@ pub fn Dictionary.teach(edit self, take entry: Entry) -> Bool {
 
 // Returns the entries that were removed.
 pub fn Dictionary.forget(edit self, word: Str) -> List<Entry> {
+  claim result == (old @entries).filter(entry => entry.word == word)
+  claim @entries == (old @entries).filter(entry => entry.word != word)
+
   struck = @entries.filter(entry => entry.word == word)
   @entries.retain(entry => entry.word != word)
   struck

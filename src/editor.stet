@@ -10,12 +10,13 @@ import ./search
 import ./theory
 
 // The page sets out a grammatical reading of this line whose every letter was typed, at its true
-// price.
-spec fn is_faithful(poem: Page, line: [Char]) -> Bool {
+// price, with no words but his own and the taught ones.
+spec fn is_faithful(poem: Page, line: [Char], taught: [Word]) -> Bool {
   any reading: Reading {
     reading.typed() == line
       and reading.is_earned()
       and reading.is_grammatical()
+      and reading.keeps_to(taught)
       and poem.presents(reading)
   }
 }
@@ -28,7 +29,7 @@ spec fn bends_little(poem: Page, nearest: Reading) -> Bool {
 spec fn is_fair_revision(now: Page, was: Page, taught: [Word]) -> Bool {
   if was.original().char_list() returns line {
     if search.nearest(line, taught) returns nearest {
-      is_faithful(now, line) and bends_little(now, nearest)
+      is_faithful(now, line, taught) and bends_little(now, nearest)
     }
   }
 }
@@ -46,7 +47,7 @@ fn edit_poem(manuscript: Str, themes: [Theme], taught: [Word]) -> Page {
   // The footnotes give back exactly what was typed.
   claim result.original() == manuscript
   claim result.tally.total() == manuscript.char_list().size
-  claim is_faithful(result, manuscript.char_list())
+  claim is_faithful(result, manuscript.char_list(), taught)
   claim bends_little(result, search.nearest(manuscript.char_list(), taught))
   claim if themes.is_empty() {
     result.presents(search.nearest(manuscript.char_list(), taught))
@@ -76,8 +77,8 @@ pub fn publish(edit works: Collection, manuscript: Str) -> List<Text> {
 
   // It adds one page, which was read for the themes that he expects, and keeps to the rules.
   claim works.edition == old works.edition and keeps_editions(works, old works)
-  claim works.present() == former + [added]
-  claim added.original() == manuscript and is_faithful(added, manuscript.char_list())
+  claim works.present() == former + [added] and works.dictionary == old works.dictionary
+  claim added.original() == manuscript and is_faithful(added, manuscript.char_list(), taught)
   claim bends_little(added, search.nearest(manuscript.char_list(), taught))
 
   // That page is the one that's shown.
@@ -102,6 +103,7 @@ pub fn revise(edit works: Collection) -> List<Text> {
   spec earlier = (old works).pages()
   spec known = (old works).dictionary.words()
   claim works.present().size == earlier.size and keeps_editions(works, old works)
+  claim works.dictionary == old works.dictionary
 
   // Each poem is read for its own themes, and is replaced just if its verse comes out differently.
   claim every at, was in earlier {
@@ -146,12 +148,38 @@ pub fn revise(edit works: Collection) -> List<Text> {
     + changes
 }
 
+// No page of any edition differs, and so nor does the career, which he works out from the pages.
+spec fn has_same_pages(now: Collection, was: Collection) -> Bool {
+  now.edition == was.edition and now.present() == was.present() and keeps_editions(now, was)
+}
+
 pub fn teach(edit works: Collection, entry: Entry) -> List<Text> {
+  claim has_same_pages(works, old works)
+
+  // He has the entry unless he says that he's full, and he gains no other.
+  claim if result == ["My dictionary is full."] {
+    works.dictionary == old works.dictionary and works.dictionary.entries.size == 200
+  } else {
+    works.dictionary.entries.has(entry)
+  }
+
+  claim every known in works.dictionary.entries {
+    known == entry or (old works).dictionary.entries.has(known)
+  }
+
   if not works.teach(entry) { return ["My dictionary is full."] }
   ["Added to my dictionary: {entry.text()}"]
 }
 
 pub fn forget(edit works: Collection, word: Str) -> List<Text> {
+  claim has_same_pages(works, old works)
+
+  // The word is gone in every kind, and nothing else is.
+  claim every known: Entry {
+    works.dictionary.entries.has(known)
+      == ((old works).dictionary.entries.has(known) and known.word != word)
+  }
+
   struck = works.forget(word)
   if struck.is_empty() { return ["You never taught me that word."] }
   struck.map(entry => "Struck from my dictionary: {entry.text()}")

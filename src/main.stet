@@ -22,6 +22,10 @@ Options is cli.Cli { file as "FILE" }
 claim never uses Collection.publish except [editor.publish]
 claim never uses Collection.reissue except [editor.revise]
 
+// The dictionary changes only by the two that are proved to leave the pages alone.
+claim never uses Collection.teach except [editor.teach]
+claim never uses Collection.forget except [editor.forget]
+
 // Nothing else writes to a file, so every change is made in turn to the latest collection.
 claim never uses files except [files.read, shelf.change]
 

@@ -33,6 +33,15 @@ pub spec fn Piece.is_earned(self) -> Bool {
   }
 }
 
+// Each word is one of his own, or one of these.
+pub spec fn Reading.keeps_to(self, taught: [Word]) -> Bool {
+  every piece in @pieces { piece.sense.keeps_to(taught) }
+}
+
+pub spec fn Sense.keeps_to(self, taught: [Word]) -> Bool {
+  if self is :word(word) { lexicon.words.has(word) or taught.has(word) } else { true }
+}
+
 pub spec fn is_stop(typed: Char) -> Bool { typed is '.' | ',' | ';' | ':' | '!' | '?' }
 
 spec fn Sense.suits(self, typed: [Char]) -> Bool {
@@ -56,6 +65,7 @@ pub fn mark_up(line: [Char], plan: [Division]) -> Reading {
   proved require divides(plan, line)
   claim result.typed() == line
   claim result.is_earned()
+  claim result.pieces.map(piece => piece.sense) == plan.map(division => division.sense)
 
   strokes = marks.strokes(line)
   var pieces = List<Piece>(), at = 0
@@ -64,6 +74,7 @@ pub fn mark_up(line: [Char], plan: [Division]) -> Reading {
     invariant at == plan[..step].sum(done => done.size) and 0 <= at <= line.size
     invariant pieces.flat_map(piece => piece.marks.map(mark => mark.typed)) == line[..at]
     invariant divides(plan[step..], line[at..])
+    invariant pieces.map(piece => piece.sense) == plan[..step].map(done => done.sense)
 
     pieces.push(mark_piece(strokes[at..at + division.size], division.sense))
     at += division.size

@@ -14,10 +14,11 @@ pub fn favoring(line: [Char], themes: [Theme], pull: Int, taught: [Word] = []) -
   claim result.typed() == line
   claim result.is_earned()
   claim result.is_grammatical()
+  claim result.keeps_to(taught)
 
   var search = Search.new(line.size, themes, pull, taught)
   for at, stroke in marks.strokes(line) {
-    invariant search.typed == line[..at]
+    invariant search.typed == line[..at] and search.words == lexicon.words + taught
 
     search.advance(stroke)
   }
@@ -135,7 +136,7 @@ type Search {
   }
 
 fn Search.new(line_size: Size, themes: [Theme], pull: Int, taught: [Word]) -> Search {
-  claim result.typed.is_empty()
+  claim result.typed.is_empty() and result.words == lexicon.words + taught
 
   // One liberty outweighs all the words that the line could hold.
   claim result.scale > line_size
@@ -159,7 +160,7 @@ fn Search.leave(self, source: Size) -> Trail {
 }
 
 fn Search.advance(edit self, stroke: Stroke) {
-  claim @typed == old @typed + [stroke.typed]
+  claim @typed == old @typed + [stroke.typed] and @words == old @words
 
   var next = List.filled(states.size, Arrival {})
   @advance_between_words(stroke, edit next)
@@ -186,7 +187,7 @@ fn Search.advance_between_words(self, stroke: Stroke, edit next: List<Arrival>) 
 
 fn Search.advance_within_words(edit self, stroke: Stroke, edit next: List<Arrival>) {
   proved require every arrival in next { arrival.suits(stroke.typed, @typed.size) }
-  claim @typed == old @typed
+  claim @typed == old @typed and @words == old @words
   claim every arrival in next { arrival.suits(stroke.typed, @typed.size) }
 
   to_discard = stroke.excuse.cost * @scale
@@ -216,6 +217,9 @@ fn Search.advance_within_words(edit self, stroke: Stroke, edit next: List<Arriva
 // Some final state has always been reached, since any one character can be corrected to "O".
 fn Search.best_plan(self) -> List<Division> {
   claim reading.divides(result, @typed)
+  claim every division in result {
+    if division.sense is :word(word) { @words.has(word) }
+  }
 
   endings = states.filter(state => state.is_final()).map(position_of)
   var state = endings.min_by(ending => @leave(ending).rank()) else panic("a poem can end")

@@ -88,6 +88,7 @@ pub fn judge(line: [Char], themes: [Theme], taught: [Word] = []) -> Verdict {
   require line.size > 0
   claim result.chosen.typed() == line
   claim result.chosen.is_earned() and result.chosen.is_grammatical()
+  claim result.chosen.keeps_to(taught)
   claim result.nearest == search.nearest(line, taught)
   claim if themes.is_empty() { result.chosen == result.nearest }
 
