@@ -36,14 +36,33 @@ Run `tmp/main` by itself for a session. The works are kept in collected-works.js
 | `/original 1` | the line behind poem 1, rebuilt from its footnotes |
 | `/career` | his theory of the poet's themes and periods |
 | `/revise` | a new edition, in the light of that theory |
+| `/teach name Miso` | a new word for his dictionary (see below) |
+| `/words` | the words that you've taught him, oldest first |
+| `/forget Miso` | striking out each entry for that word |
 | `/help`, `/quit` | this list, and the way out |
 
 A collection's file is trusted. Its pages are printed as the file has them, even if someone has put terminal codes there, so only open one from someone you trust. Several sessions may share a file, but each poem is read in the light of all those before it, so a second session may wait until he has finished with the first one's line.
 
 To keep a record of a session, run `tmp/main | tee log`. Lines of any length arrive whole, and the keys work as usual. The log has his answers, and what you type is only on the screen. Each row begins at the margin, unless you type ahead and `tee` is more than a hundredth of a second behind him. Your keys may then be shown in front of its row.
 
+## Teaching him your own words
+Each collection has a dictionary of up to 200 entries, which is kept in its file. Add one with `/teach KIND [a|an] WORD [THEME]`, in either case:
+
+    /teach name Miso
+    /teach noun a unicorn
+    /teach noun goose/geese hunt
+
+- KIND is `name`, `noun`, `mass` (like "milk"), `adjective`, `verb` (like "sit"), `transitive` (like "chase"), `adverb` or `cry`. Teaching the same word and kind again replaces its entry.
+- A `noun` or an `adjective` takes "a" or "an" by its first letter, unless you say which.
+- Each spelling is 2 to 20 letters, a to z. A `noun`, `verb` or `transitive` gets a regular form in -s, unless you spell one after a slash.
+- THEME is hunger, sleep, hunt, night, water, love, sorrow, ruin or home.
+
+He uses a taught word like his own of that kind, and keeps his own use of it too. A name stands wherever "the cat" could, and gives the poem its title. Whenever he's looking for a theme, he looks for every name as well. Published pages stay as they are until `/revise`, which rereads them with the words that he has then.
+
+A release from before `/teach` can open the file, but drops the dictionary when it saves.
+
 ## What "nearest" means
-The nearest poem takes the fewest liberties, among those that his grammar (src/grammar.stet) can make from his vocabulary (src/lexicon.txt).
+The nearest poem takes the fewest liberties, among those that his grammar (src/grammar.stet) can make from his vocabulary (src/lexicon.txt) and the words that you've taught him. Ties go to the fewest words, and then to the most taught ones.
 
 | To | Costs |
 |-|-:|
@@ -55,31 +74,36 @@ The nearest poem takes the fewest liberties, among those that his grammar (src/g
 | discard anything else | 8 |
 
 ## How sure it is
-**Proved, of every page that he adds to the collection,** whether it's new or revised:
+**Proved, of every page that he adds to the collection,** whether it's new or revised, and with any dictionary:
 - Every character of the line is marked once, as kept, corrected or discarded, and the footnotes give back exactly that line.
 - Each letter of the verse is a typed character, kept or corrected, in the order typed. He adds no words but his note that the poet was called away. Outside a word nothing is corrected, and only a space or one of `. , ; : ! ?` is kept.
+- Each word is one of his own, or comes from an entry that's in the collection's dictionary at the time. Which forms an entry gives him is only tested.
 - Each footnote names every correction and every run of discards in the stretch that it quotes. That it names one as often as it was made is only tested.
 - The tally counts those same marks, so it adds up to the length of the line, and its liberties are their prices.
 - Those liberties are at most 6 more, and at most a quarter more, than in the reading that he'd find with no theory. If that reading keeps every character, so does the page. The first three poems are published with no theory.
 
 **Also proved**
 - Neither publishing nor a new edition changes or removes a page of an edition that's out, or adds one to an earlier edition. `/revise` issues an edition just when a verse changes.
-- In his grammar, "did" is always followed by a plain verb other than "be", and a word such as "mere" by a noun, with at most one adjective between. That each word is filed under the right kind is only tested.
+- Teaching and forgetting change no page of any edition, and publishing and revising don't change the dictionary.
+- `/teach` replaces the entry for the same word and kind in its place, or else adds one at the end, and is refused only if that would make 201. `/forget` removes just the entries for that word, and keeps the order of the rest.
+- A name may stand just where "the cat" may, and takes no determiner or adjective.
+- In his grammar, "did" is always followed by a plain verb other than "be", and a word such as "mere" by a noun, with at most one adjective between. That each word is filed under the right kind is only tested, and he trusts you on the ones that you teach.
 - A theme is a favorite just when it's in two poems, of at least three. Periods begin at least four poems apart.
-- He leaves the reading with no theory only for one that has more words on the themes that he's looking for.
+- He leaves the reading with no theory only for one that has more words on the themes that he's looking for, where every name counts as one.
 - In a new line he looks only for favorites and the present period's theme. He doesn't look for the theme of any of the last four periods, apart from the present one until it has six poems. `/revise` reads each poem for just the top favorite and its own period's theme.
 - The rows that he prepares for a new poem, or for `/read`, have that page's verse and tally. A change to the collection is announced only after the call that saves it has succeeded.
 
 The proofs are about calls that return, so they don't show that every line gets a poem. They take as given the line that was read, the distances between keys, the excuse for each discard, which characters can be seen, and the reading with no theory. They stop at the text of a footnote, before it's wrapped, and at the collection in memory, before it's written.
 
-**Checked on every call:** a reading follows his grammar, and a new edition has the same manuscripts as the last. In a file that's read, each page has to quote a line and be from an edition that's out, each poem's pages have to be in order and quote the same line, and each edition after the first has to revise a poem. A page's text and tally aren't checked again.
+**Checked on every call:** a reading follows his grammar, and a new edition has the same manuscripts as the last. In a file that's read, each page has to quote a line and be from an edition that's out, each poem's pages have to be in order and quote the same line, and each edition after the first has to revise a poem. Its dictionary has to have at most 200 entries, each well formed, and no two for the same word and kind. A page's text and tally aren't checked again.
 
 **Only tested**
-- That every line gets a poem, and that the reading with no theory is the nearest, with ties going to the fewest words. It's compared with an exhaustive search on lines of up to 13 characters, and with a quicker model on drawn lines of up to 60 and fixed ones of up to 120. Both models use his keyboard, grammar and vocabulary, which have tests of their own.
+- That every line gets a poem, and that the reading with no theory is the nearest, with ties going to the fewest words and then the most taught ones. It's compared with an exhaustive search on lines of up to 13 characters, and with a quicker model on drawn lines of up to 60 and fixed ones of up to 120. Both models use his keyboard, grammar and vocabulary, which have tests of their own.
+- That an empty dictionary leaves his readings as they were, how the arguments of `/teach` and `/forget` are read, and what those commands and `/words` print.
 - The printed footnotes: that a reader can see each character and rebuild the line from them, and that they admit to just the changes that were made, in order.
 - The verse's capitals, punctuation and footnote numbers, the title, and the list of changes after `/revise`.
-- Which themes a page has, where a period opens, that he does look for a theme when he may, and that he owns up when a theory changes the words.
+- Which themes a page has, where a period opens, that he does look for a theme or a name when he may, and that he owns up when a theory changes the words.
 - That a line typed at a terminal reaches him whole, what the editing keys do, and that the line is still there after Ctrl-Z and `fg`, whether or not the output is the screen. Also what a log gets, the margin under `tee`, and that the terminal is left as he found it. These were tried only on Linux.
 - That what's printed is what he prepared, and saving and loading, through crashes, a failing disk, several sessions at once and a file from the first release.
 
-An ordinary line takes about a hundredth of a second. A nap of 100,000 characters takes about 35 seconds and 250 MB.
+An ordinary line takes about a hundredth of a second. A nap of 100,000 characters takes about 35 seconds and 250 MB, or a little over two minutes if the dictionary is full of 20-letter adjectives, which are the slowest to search.
