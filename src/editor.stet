@@ -167,6 +167,15 @@ pub fn teach(edit works: Collection, entry: Entry) -> List<Text> {
     known == entry or (old works).dictionary.entries.has(known)
   }
 
+  // It takes the place of one for the same word and kind, and every other stays where it was.
+  claim every at, known in (old works).dictionary.entries {
+    if known.word != entry.word or known.kind != entry.kind {
+      works.dictionary.entries.get(at) == known
+    } else {
+      works.dictionary.entries.get(at) == entry
+    }
+  }
+
   if not works.teach(entry) { return ["My dictionary is full."] }
   ["Added to my dictionary: {entry.text()}"]
 }
@@ -175,10 +184,8 @@ pub fn forget(edit works: Collection, word: Str) -> List<Text> {
   claim has_same_pages(works, old works)
 
   // The word is gone in every kind, and nothing else is.
-  claim every known: Entry {
-    works.dictionary.entries.has(known)
-      == ((old works).dictionary.entries.has(known) and known.word != word)
-  }
+  claim works.dictionary.entries
+    == (old works).dictionary.entries.filter(known => known.word != word)
 
   struck = works.forget(word)
   if struck.is_empty() { return ["You never taught me that word."] }
