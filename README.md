@@ -55,7 +55,7 @@ Each collection has a dictionary of up to 200 entries, which is kept in its file
 - KIND is `name`, `noun`, `mass` (like "milk"), `adjective`, `verb` (like "sit"), `transitive` (like "chase"), `adverb` or `cry`. Teaching the same word and kind again replaces its entry.
 - A `noun` or an `adjective` takes "a" or "an" by its first letter, unless you say which.
 - Each spelling is 2 to 20 letters, a to z. A `noun`, `verb` or `transitive` gets a regular form in -s, unless you spell one after a slash.
-- THEME is hunger, sleep, hunt, night, water, love, sorrow, ruin or home.
+- THEME is hunger, sleep, hunt, night, water, love, sorrow, ruin or home. If you give none, and he has that word of his own as the same kind, yours takes his theme. So after `/teach mass tuna`, "tuna" still counts toward hunger.
 
 He uses a taught word like his own of that kind, and keeps his own use of it too. A name stands wherever "the cat" could, and gives the poem its title. Whenever he's looking for a theme, he looks for every name as well. Published pages stay as they are until `/revise`, which rereads them with the words that he has then.
 

@@ -1,5 +1,5 @@
 // One entry of our own dictionary: how it's written, and the words that it gives him.
-import ./grammar { Sound }
+import ./grammar { Part, Sound }
 import ./lexicon { Theme, Word }
 
 // Each kind behaves as the lines of lexicon.txt that it's filed with.
@@ -22,7 +22,7 @@ pub table Article | sound: Sound {
 pub type Spelling = Text
   where 2 <= it.size <= 20 and every letter in it.bytes { letter is 'a'..='z' }
 
-// This holds just what was typed. He works out a missing article or form in -s as he reads.
+// This holds just what was typed. He works out a missing article, form or theme as he reads.
 pub data Entry { kind: Kind, article: Article?, word: Spelling, with_s: Spelling?, theme: Theme? }
   where (article is none or kind.takes_article) and (with_s is none or kind.has_form_in_s)
 
@@ -61,6 +61,15 @@ fn Entry.spelled(self) -> Text {
 }
 
 pub fn Entry.words(self) -> List<Word> {
-  lexicon.forms(@kind.filed_as, @spelled())
-    .map(((spelling, part)) => Word { spelling, part, theme: @theme, said: @article?.sound })
+  forms = lexicon.forms(@kind.filed_as, @spelled())
+  theme = @theme else own_theme(@word, forms[0].1)
+  forms.map(((spelling, part)) => Word { spelling, part, theme, said: @article?.sound })
+}
+
+// Returns the theme of his own word of this kind. To whoever teaches it, "indoor" is an adjective.
+fn own_theme(spelling: Str, part: Part) -> Theme? {
+  lexicon.words.first_where(own => {
+    own.spelling == spelling
+      and (own.part == part or (own.part is :attributive and part is :adjective))
+  })?.theme
 }

@@ -872,3 +872,102 @@ test "a collection from an earlier release can be taught, and keeps its pages" w
     expect session("/read 1 1\n/read 1\n/works\n/career") == published
   })
 }
+
+test "a word that I teach with no theme still counts toward his" with scenarios {
+  with_tool(() => {
+    expect session("/teach mass tuna\ntuna\ni need tuna\ni sit\n/words\n/career\n").trim_end()
+      == """
+        Added to my dictionary: mass tuna
+
+        No. 1. Ode to Tuna
+
+            Tuna.¹
+
+         1. tuna] ‹tuna›
+            Letter-perfect. Let my critics explain that.
+
+        4 characters: 4 kept, 0 corrected, 0 discarded. Liberties taken: 0.
+
+        No. 2. Ode to Tuna
+
+            I¹ need² tuna.³
+
+         1. I] ‹i ›
+            Letter-perfect. Let my critics explain that.
+         2. need] ‹need ›
+            Here an editor can only stand aside.
+         3. tuna] ‹tuna›
+            Exactly as typed. I had to sit down.
+
+        11 characters: 11 kept, 0 corrected, 0 discarded. Liberties taken: 0.
+
+        No. 3. Fragment
+
+            I¹ sit.²
+
+         1. I] ‹i ›
+            Letter-perfect. Let my critics explain that.
+         2. sit] ‹sit›
+            Here an editor can only stand aside.
+
+        5 characters: 5 kept, 0 corrected, 0 discarded. Liberties taken: 0.
+
+        I now see that No. 1 opened the Classical Hunger Period. Type /career for my
+        argument.
+
+        mass tuna
+
+        The Poet's Career
+
+        The poet's great subject is hunger, found in 2 of the 3 poems ("tuna"). Only
+        one who has seen the bottom of the bowl could write so.
+
+        Nos. 1 to 3: the Classical Hunger Period ("tuna"). The spelling is so good
+        that some have suspected a human.
+        """
+  })
+}
+
+test "a theme that I give counts in place of his" with scenarios {
+  with_tool(() => {
+    expect session("/teach mass tuna love\ntuna\ni need tuna\ni sit\n").trim_end() == """
+      Added to my dictionary: mass tuna love
+
+      No. 1. Ode to Tuna
+
+          Tuna.¹
+
+       1. tuna] ‹tuna›
+          Letter-perfect. Let my critics explain that.
+
+      4 characters: 4 kept, 0 corrected, 0 discarded. Liberties taken: 0.
+
+      No. 2. Ode to Tuna
+
+          I¹ need² tuna.³
+
+       1. I] ‹i ›
+          Letter-perfect. Let my critics explain that.
+       2. need] ‹need ›
+          Here an editor can only stand aside.
+       3. tuna] ‹tuna›
+          Exactly as typed. I had to sit down.
+
+      11 characters: 11 kept, 0 corrected, 0 discarded. Liberties taken: 0.
+
+      No. 3. Fragment
+
+          I¹ sit.²
+
+       1. I] ‹i ›
+          Letter-perfect. Let my critics explain that.
+       2. sit] ‹sit›
+          Here an editor can only stand aside.
+
+      5 characters: 5 kept, 0 corrected, 0 discarded. Liberties taken: 0.
+
+      I now see that No. 1 opened the Classical Romantic Period. Type /career for my
+      argument.
+      """
+  })
+}
