@@ -971,3 +971,34 @@ test "a theme that I give counts in place of his" with scenarios {
       """
   })
 }
+
+// An earlier release spelled out the held keys in these two poems. Never bring the file up to date.
+const spelled_out: [u8] = embed "spelled_out.json"
+
+test "a page that was published with its held keys spelled out stays that way" with scenarios {
+  with_tool(() => {
+    write_file("collected-works.json", spelled_out)
+    first = session("/read 1")
+    expect first.trim_end() == """
+      No. 1. Elegy for Junk
+
+          I¹ nap² on³ junk.⁴
+
+       1. I] ‹i ›
+          Letter-perfect. Let my critics explain that.
+       2. nap] ‹nap            ›
+          Here an editor can only stand aside.
+       3. on] ‹on ›
+          Exactly as typed. I had to sit down.
+       4. junk] ‹jjjjjjjjjjjjjkl›
+          For ‹j› read u, adjacent, and hidden at the time by the tail. For ‹j› read
+          n, a whisker's breadth away. I omit ‹jjjjjjjjjj›, a held key: the poet had
+          sat down. I omit ‹l›, the work of the other toes.
+
+      35 characters: 22 kept, 2 corrected, 11 discarded. Liberties taken: 20.
+      """
+
+    expect session("/revise") == "I stand by every word of edition 1.\n\n"
+    expect session("/read 1") == first
+  })
+}
