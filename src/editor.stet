@@ -238,7 +238,7 @@ pub fn read(works: Collection, number: Int, wanted_edition: Int?) -> List<Text> 
 
 pub fn original(works: Collection, number: Int) -> List<Text> {
   poem = works.page(number, works.edition) else return no_such_poem(number, works.edition)
-  [footnotes.quote(poem.original())]
+  [footnotes.quote_in_full(poem.original())]
 }
 
 fn no_such_poem(number: Int, edition: Int) -> List<Text> {

@@ -4,12 +4,16 @@ import ./keyboard
 import ./marks { Mark }
 import ./reading { Reading }
 
-pub data Footnote { word: Text, source: Text, defense: Text }
+// A footnote that was published before he counted held keys is saved without `counts_runs`.
+pub data Footnote { word: Text, source: Text, defense: Text, counts_runs: Bool = false }
 
-// Returns the quotation that heads the footnote. Earlier releases left hidden characters bare, as
-// the defense then shows, and such a page is still printed as it was published.
+// Returns the quotation that heads the footnote. Earlier releases spelled out every run, and some
+// left hidden characters bare, as the defense then shows. Such a page is still printed as it was
+// published.
 pub fn Footnote.heading(self) -> Text {
-  var quoted = quote(@source)
+  if @counts_runs { return quote(@source) }
+
+  var quoted = quote_in_full(@source)
   for symbol in Set.of(@defense.char_list().filter(is_hidden)) {
     quoted = quoted.replace(by_number(symbol), "{symbol}")
   }
@@ -17,24 +21,54 @@ pub fn Footnote.heading(self) -> Text {
   quoted
 }
 
-// Puts typed text between ‹ and ›. A character that a terminal would obey or hide is given by its
-// number, and so are the brackets themselves, so that a quotation can be read back in only one way.
-pub fn quote(typed: Str) -> Text {
-  claim result == quotation(typed.char_list())
+// Puts typed text between ‹ and ›, with every character spelled out.
+pub fn quote_in_full(typed: Str) -> Text {
+  claim result == "‹" + typed.char_list().flat_map(symbol => shown(symbol)) + "›"
 
   symbols = typed.char_list()
   var quoted = "‹"
   for at, symbol in symbols {
     invariant quoted == "‹" + symbols[..at].flat_map(done => shown(done))
 
-    if symbol.is_unsafe_to_print() or is_hidden(symbol) or symbol is '‹' | '›' | '⟨' {
-      quoted.add(by_number(symbol))
-    } else {
-      quoted.push_char(symbol)
-    }
+    quoted.add(show(symbol))
   }
 
   quoted + "›"
+}
+
+const shortest_counted_run = 10
+
+// Puts typed text between ‹ and ›, as a footnote does, with each long run counted.
+fn quote(typed: Str) -> Text {
+  claim result == quotation(typed.char_list())
+
+  symbols = typed.char_list()
+  var quoted = "‹", digit_would_count = false
+  for run in symbols.chunks_by(symbol => symbol) {
+    symbol = run[0]
+    is_counted = run.size >= shortest_counted_run
+
+    // Twelve j's and a 3 mustn't be taken for 123 j's, and nor must a typed "j×123".
+    quoted.add(
+      if digit_would_count and symbol.is_digit() { by_number(symbol) } else { show(symbol) }
+    )
+    quoted.add(if is_counted { "×{run.size}" } else { show(symbol).repeat(run.size - 1) })
+    digit_would_count = is_counted or symbol == '×'
+  }
+
+  quoted + "›"
+}
+
+// A character that a terminal would obey or hide is given by its number, and so are the brackets
+// themselves, so that a quotation can be read back in only one way.
+fn show(symbol: Char) -> Text {
+  claim result == shown(symbol)
+
+  if symbol.is_unsafe_to_print() or is_hidden(symbol) or symbol is '‹' | '›' | '⟨' {
+    by_number(symbol)
+  } else {
+    "{symbol}"
+  }
 }
 
 // On a screen it takes no room, or passes for a plain space.
@@ -46,13 +80,28 @@ fn is_hidden(symbol: Char) -> Bool {
 
 fn by_number(symbol: Char) -> Text { "⟨U+{Int(symbol).hex(4).upper_ascii()}⟩" }
 
-spec fn quotation(typed: [Char]) -> [u8] { "‹" + typed.flat_map(symbol => shown(symbol)) + "›" }
+spec fn quotation(typed: [Char]) -> [u8] { "‹" + written(typed.chunks_by(symbol => symbol)) + "›" }
+
+// Ten or more of a character are counted, and a digit after a count or a × is given by its number.
+spec fn written(runs: [[Char]]) -> [u8] {
+  run = runs.last() else return ""
+  earlier = runs[..runs.size - 1]
+  symbol = run.first() else return written(earlier)
+  is_mistakable = symbol is '0'..='9'
+    and earlier.last() is some(before)
+    and (before.size >= 10 or before.first() == '×')
+  written(earlier)
+    + (if is_mistakable { numbered(symbol) } else { shown(symbol) })
+    + (if run.size >= 10 { "×{run.size}" } else { shown(symbol).repeat(run.size - 1) })
+}
 
 spec fn shown(symbol: Char) -> [u8] {
   is_plain =
     not symbol.is_unsafe_to_print() and not is_hidden(symbol) and symbol is not '‹' | '›' | '⟨'
-  if is_plain { "{symbol}" } else { "⟨U+{Int(symbol).hex(4).upper_ascii()}⟩" }
+  if is_plain { "{symbol}" } else { numbered(symbol) }
 }
+
+spec fn numbered(symbol: Char) -> [u8] { "⟨U+{Int(symbol).hex(4).upper_ascii()}⟩" }
 
 // A word with all that follows it, up to the next. The first also has whatever came before it.
 data Passage { word: Text, marks: List<Mark> }
@@ -133,7 +182,8 @@ pub fn annotate(reading: Reading) -> List<Footnote> {
     invariant account_for(notes, all[..at].flat_map(done => done.marks))
 
     defense = editor.defend(passage.marks)
-    notes.push(Footnote { word: passage.word, source: source_of(passage.marks), defense })
+    source = source_of(passage.marks)
+    notes.push(Footnote { word: passage.word, source, defense, counts_runs: true })
   }
 
   notes

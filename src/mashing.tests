@@ -20,6 +20,19 @@ pub fn mash(seed: u64, size: Size) -> Text {
   line
 }
 
+// Holds this many keys in turn, often for about ten repeats. Many of them look like part of a
+// count.
+pub fn lie_on_keys(seed: u64, runs: Size) -> Text {
+  keys = "jsS 103××\t⟨⟩🐈".char_list()
+  lengths = [1, 1, 2, 9, 10, 11, 13, 30]
+  var rng = random.new(seed), line = ""
+  for _ in 0..runs {
+    line.add("{keys[rng.below(keys.size)]}".repeat(lengths[rng.below(lengths.size)]))
+  }
+
+  line
+}
+
 // Types this many words from the vocabulary, with a slip at about one key in six.
 pub fn garble(seed: u64, words: Size, vocabulary: [Word] = lexicon.words) -> Text {
   gaps = [" ", " ", " ", "", ", ", ". "]
@@ -89,19 +102,28 @@ pub fn wandering_career(seed: u64, size: Size) -> List<Page> {
   pages_on(subjects)
 }
 
-// Returns the typed text that the first quotation in this line stands for.
-pub fn unquote(line: Str) -> Text {
+// Returns the typed text that the first quotation in this line stands for. In a footnote, a × with
+// digits after it is always a count.
+pub fn unquote(line: Str, has_counts: Bool = true) -> Text {
   (_, some(opened)) = line.cut_text("‹") else panic("there's no quotation")
-  var typed = "", rest = opened.cut_text("›").0
-  while rest.cut_text("⟨U+") is (plain, some(escape)) {
-    (digits, some(after)) = escape.cut_text("⟩") else panic("an escape isn't closed")
-    code = digits.parse_digits(16) else panic("an escape isn't a number")
-    typed.add(plain)
-    typed.push_char(Char.of(u32(code)) else panic("an escape isn't a character"))
-    rest = after
+  var typed = List<Char>(), rest = opened.cut_text("›").0
+  while rest.decode_char(0) is some((symbol, size)) {
+    rest = rest[size..]
+    count_size = rest.bytes.find_where(byte => not byte.is_digit()) else rest.size
+    if symbol == '⟨' {
+      (digits, some(after)) = rest.trim_prefix("U+").cut_text("⟩") else panic("it isn't closed")
+      code = digits.parse_digits(16) else panic("an escape isn't a number")
+      typed.push(Char.of(u32(code)) else panic("an escape isn't a character"))
+      rest = after
+    } else if has_counts and symbol == '×' and rest[..count_size].to_int() is some(count) {
+      typed.grow_by(count - 1, typed.last() else panic("a count follows a character"))
+      rest = rest[count_size..]
+    } else {
+      typed.push(symbol)
+    }
   }
 
-  typed + rest
+  Text.from_chars(typed)
 }
 
 // Returns a mark for each character that a defense admits to correcting or discarding, in order.

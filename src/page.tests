@@ -1,5 +1,5 @@
 import ./lexicon
-import ./mashing { admissions, mash, unquote }
+import ./mashing { admissions, lie_on_keys, mash, unquote }
 import ./search
 
 // Reads the footnotes back from a printed page, with each defense joined up into one line.
@@ -35,6 +35,10 @@ test "the printed page owns up to every correction and discard" (seed: u64, anyt
   expect_candor(mash(seed, 30) + anything)
 }
 
+test "the printed page owns up to every repeat of a held key" (seed: u64) {
+  expect_candor(lie_on_keys(seed, 5))
+}
+
 test "the printed page owns up to each kind of discard" {
   expect_candor(each("the kittten", "the kjitten", "the kit ten", "the kit=ten", "m🐈lk", "mi‹›lk"))
 }
@@ -42,7 +46,7 @@ test "the printed page owns up to each kind of discard" {
 test "a quotation keeps all its spaces, wherever the row ends" {
   expect_candor(each("     cat", "the kit    ten sleeps"))
 
-  quotation = each("‹ ›", "‹   ›", "‹v b›")
+  quotation = each("‹ ›", "‹   ›", "‹v b›", "‹ ×30›")
   for before in 60..=80 {
     rows = paragraph("{"x".repeat(before)} {quotation}, and so on")
     expect rows.any(row => row.contains(quotation))
