@@ -18,6 +18,14 @@ expect_text out 'A¹ deft² hill;³'
 "$PROGRAM" --help > out
 expect_text out usage
 
+# However long one lies on a key, the page is narrow, and /original has every repeat.
+held=$(awk 'BEGIN { printf "i doz"; for (i = 1; i < 100000; i++) printf "z"; printf "e" }')
+echo "$held" | "$PROGRAM" held.json > out
+expect_text out 'doze] ‹doz×100000e›'
+expect_text out 'I omit ‹z×99999›'
+[ "$(wc -c < out)" -lt 400 ] || { echo "a held key takes a long page"; exit 1; }
+[ "$(echo /original 1 | "$PROGRAM" held.json)" = "‹$held›" ] || { echo "a held key is lost"; exit 1; }
+
 # Six kittens share one collection at once, and all are published.
 for word in milk ham jam cod tuna cream; do
   echo "$word" | "$PROGRAM" litter.json > "$word.out" &
