@@ -11,6 +11,8 @@ pub data Footnote { word: Text, source: Text, defense: Text, counts_runs: Bool =
 // left hidden characters bare, as the defense then shows. Such a page is still printed as it was
 // published.
 pub fn Footnote.heading(self) -> Text {
+  claim if @counts_runs { result == quotation(@source.char_list()) }
+
   if @counts_runs { return quote(@source) }
 
   var quoted = quote_in_full(@source)
@@ -42,9 +44,19 @@ const shortest_counted_run = 10
 fn quote(typed: Str) -> Text {
   claim result == quotation(typed.char_list())
 
+  // However long a key is held, it takes little room.
+  claim result.size
+    <= "‹›".size + typed.char_list().chunks_by(symbol => symbol).sum(run => room_for(run))
+
   symbols = typed.char_list()
+  runs = symbols.chunks_by(symbol => symbol)
   var quoted = "‹", digit_would_count = false
-  for run in symbols.chunks_by(symbol => symbol) {
+  for at, run in runs {
+    invariant quoted == "‹" + written(runs[..at])
+    invariant digit_would_count
+      == (at > 0 and (runs[at - 1].size >= 10 or runs[at - 1].first() == '×'))
+    invariant quoted.size <= "‹".size + runs[..at].sum(done => room_for(done))
+
     symbol = run[0]
     is_counted = run.size >= shortest_counted_run
 
@@ -95,6 +107,11 @@ spec fn written(runs: [[Char]]) -> [u8] {
     + (if run.size >= 10 { "×{run.size}" } else { shown(symbol).repeat(run.size - 1) })
 }
 
+// The most bytes that a run may take. A character's number takes up to 14.
+spec fn room_for(run: [Char]) -> Int {
+  if run.size < 10 { 14 * run.size } else { 36 }
+}
+
 spec fn shown(symbol: Char) -> [u8] {
   is_plain =
     not symbol.is_unsafe_to_print() and not is_hidden(symbol) and symbol is not '‹' | '›' | '⟨'
@@ -141,12 +158,14 @@ fn source_of(marked: [Mark]) -> Text {
   Text.from_chars(marked.map(mark => mark.typed))
 }
 
-// The footnotes divide these marks among them, and each quotes its own and owns up to them.
+// The footnotes divide these marks among them, and each quotes its own, with runs counted, and
+// owns up to them.
 pub spec fn account_for(notes: [Footnote], marked: [Mark]) -> Bool {
   last = notes.last() else return marked.is_empty()
   from = marked.size - last.source.char_list().size
   from >= 0
     and last.source.char_list() == marked[from..].map(mark => mark.typed)
+    and last.counts_runs
     and owns_up(last.defense, marked[from..])
     and account_for(notes[..notes.size - 1], marked[..from])
 }
