@@ -27,14 +27,8 @@ pub fn Footnote.heading(self) -> Text {
 pub fn quote_in_full(typed: Str) -> Text {
   claim result == "‹" + typed.char_list().flat_map(symbol => shown(symbol)) + "›"
 
-  symbols = typed.char_list()
   var quoted = "‹"
-  for at, symbol in symbols {
-    invariant quoted == "‹" + symbols[..at].flat_map(done => shown(done))
-
-    quoted.add(show(symbol))
-  }
-
+  for symbol in typed.char_list() { quoted.add(show(symbol)) }
   quoted + "›"
 }
 
