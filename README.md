@@ -26,6 +26,8 @@ No. 1. Concerning the Hill
 
 Join the quotations that head the footnotes, and you have the line again.
 
+A footnote counts a run of ten or more of one character, so 300 j's and "kl" are quoted as `‹j×300kl›`. Digits after a × are always a count. If you typed one there, or straight after a counted run, it's written by its number, so twelve j's and a 3 are `‹j×12⟨U+0033⟩›`. A page that was published before he counted stays spelled out, until `/revise` changes its verse.
+
 Run `tmp/main` by itself for a session. The works are kept in collected-works.json, or in the file that you name, as in `tmp/main toddler.json`. Every line that isn't blank is a poem, apart from these:
 
 | Type | For |
@@ -33,7 +35,7 @@ Run `tmp/main` by itself for a session. The works are kept in collected-works.js
 | `/works` | the table of contents |
 | `/read 1` | poem 1, with its footnotes |
 | `/read 1 1` | poem 1 as it stood in edition 1 |
-| `/original 1` | the line behind poem 1, rebuilt from its footnotes |
+| `/original 1` | the line behind poem 1, rebuilt from its footnotes and spelled out in full |
 | `/career` | his theory of the poet's themes and periods |
 | `/revise` | a new edition, in the light of that theory |
 | `/teach name Miso` | a new word for his dictionary (see below) |
@@ -41,7 +43,7 @@ Run `tmp/main` by itself for a session. The works are kept in collected-works.js
 | `/forget Miso` | striking out each entry for that word |
 | `/help`, `/quit` | this list, and the way out |
 
-A collection's file is trusted. Its pages are printed as the file has them, even if someone has put terminal codes there, so only open one from someone you trust. Several sessions may share a file, but each poem is read in the light of all those before it, so a second session may wait until he has finished with the first one's line.
+A collection's file is trusted. Its pages are printed as the file has them, even if someone has put terminal codes there, so only open one from someone you trust. Several sessions may share a file, but each poem is read in the light of all those before it, so a second session may wait until he has finished with the first one's line. Once this release has published a page in a file, an earlier release refuses that file, and leaves it as it is.
 
 To keep a record of a session, run `tmp/main | tee log`. Lines of any length arrive whole, and the keys work as usual. The log has his answers, and what you type is only on the screen. Each row begins at the margin, unless you type ahead and `tee` is more than a hundredth of a second behind him. Your keys may then be shown in front of its row.
 
@@ -59,8 +61,6 @@ Each collection has a dictionary of up to 200 entries, which is kept in its file
 
 He uses a taught word like his own of that kind, and keeps his own use of it too. A name stands wherever "the cat" could, and gives the poem its title. Whenever he's looking for a theme, he looks for every name as well. Published pages stay as they are until `/revise`, which rereads them with the words that he has then.
 
-A release from before `/teach` can open the file, but drops the dictionary when it saves.
-
 ## What "nearest" means
 The nearest poem takes the fewest liberties, among those that his grammar (src/grammar.stet) can make from his vocabulary (src/lexicon.txt) and the words that you've taught him. Ties go to the fewest words, and then to the most taught ones.
 
@@ -77,8 +77,9 @@ The nearest poem takes the fewest liberties, among those that his grammar (src/g
 **Proved, of every page that he adds to the collection,** whether it's new or revised, and with any dictionary:
 - Every character of the line is marked once, as kept, corrected or discarded, and the footnotes give back exactly that line.
 - Each letter of the verse is a typed character, kept or corrected, in the order typed. He adds no words but his note that the poet was called away. Outside a word nothing is corrected, and only a space or one of `. , ; : ! ?` is kept.
-- Each word is one of his own, or comes from an entry that's in the collection's dictionary at the time. Which forms an entry gives him is only tested.
+- Each word is one of his own, or comes from an entry that's in the collection's dictionary at the time. Which forms and theme an entry gives him is only tested.
 - Each footnote names every correction and every run of discards in the stretch that it quotes. That it names one as often as it was made is only tested.
+- A footnote's heading, and each of those quotations in its argument, counts every run of ten or more of one character and spells out the rest. However long a run is, it takes at most 36 bytes there once it's counted.
 - The tally counts those same marks, so it adds up to the length of the line, and its liberties are their prices.
 - Those liberties are at most 6 more, and at most a quarter more, than in the reading that he'd find with no theory. If that reading keeps every character, so does the page. The first three poems are published with no theory.
 
@@ -100,7 +101,8 @@ The proofs are about calls that return, so they don't show that every line gets 
 **Only tested**
 - That every line gets a poem, and that the reading with no theory is the nearest, with ties going to the fewest words and then the most taught ones. It's compared with an exhaustive search on lines of up to 13 characters, and with a quicker model on drawn lines of up to 60 and fixed ones of up to 120. Both models use his keyboard, grammar and vocabulary, which have tests of their own.
 - That an empty dictionary leaves his readings as they were, how the arguments of `/teach` and `/forget` are read, and what those commands and `/words` print.
-- The printed footnotes: that a reader can see each character and rebuild the line from them, and that they admit to just the changes that were made, in order.
+- The printed footnotes: that a reader can see each character and rebuild the line from them, counts and all, and that they admit to just the changes that were made, in order.
+- That a page from before he counted is printed as it was published.
 - The verse's capitals, punctuation and footnote numbers, the title, and the list of changes after `/revise`.
 - Which themes a page has, where a period opens, that he does look for a theme or a name when he may, and that he owns up when a theory changes the words.
 - That a line typed at a terminal reaches him whole, what the editing keys do, and that the line is still there after Ctrl-Z and `fg`, whether or not the output is the screen. Also what a log gets, the margin under `tee`, and that the terminal is left as he found it. These were tried only on Linux.
