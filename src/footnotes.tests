@@ -53,6 +53,7 @@ test "a run of ten or more of one character is counted" {
   expect quote("\t".repeat(12)) == "‹⟨U+0009⟩×12›"
   expect quote("2" + "1".repeat(12)) == "‹21×12›"
   expect quote("×".repeat(12)) == "‹××12›"
+  expect quote("\t" + "⟩".repeat(9)) == "‹⟨U+0009⟩⟩⟩⟩⟩⟩⟩⟩⟩⟩›"
 }
 
 test "a typed digit is never taken for part of a count" {
@@ -68,7 +69,14 @@ test "a typed digit is never taken for part of a count" {
 test "a quotation of held keys reads back exactly, and none is spelled out at length" (seed: u64) {
   typed = lie_on_keys(seed, 8)
   expect unquote(quote(typed)) == typed
-  expect typed.chars.all(symbol => not quote(typed).contains(show(symbol).repeat(10)))
+
+  // The ⟩ that closes a character's number is no part of a run of typed ones.
+  var printed = quote(typed)
+  for symbol in Set.of(typed.char_list()) {
+    printed = printed.replace(by_number(symbol), if symbol.is_digit() { "#" } else { "{symbol}" })
+  }
+
+  expect printed.char_list().chunks_by(symbol => symbol).all(run => run.size < 10)
 }
 
 test "a quotation can hold what looks like its own brackets" {
