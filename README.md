@@ -75,12 +75,12 @@ The nearest poem takes the fewest liberties, among those that his grammar (src/g
 
 ## How sure it is
 **Proved, of every page that he adds to the collection,** whether it's new or revised, and with any dictionary:
-- Every character of the line is marked once, as kept, corrected or discarded, and the footnotes give back exactly that line.
+- Every character of the line is marked once, as kept, corrected or discarded, and the stretches that the footnotes hold join up to exactly that line. That you can read it back from the printed quotations, counts and all, is only tested.
 - Each letter of the verse is a typed character, kept or corrected, in the order typed. He adds no words but his note that the poet was called away. Outside a word nothing is corrected, and only a space or one of `. , ; : ! ?` is kept.
-- Each word is one of his own, or comes from an entry that's in the collection's dictionary at the time. Which forms and theme an entry gives him is only tested.
-- Each footnote names every correction and every run of discards in the stretch that it quotes. That it names one as often as it was made is only tested.
-- A footnote's heading, and each of those quotations in its argument, counts every run of ten or more of one character and spells out the rest. However long a run is, it takes at most 36 bytes there once it's counted.
-- The tally counts those same marks, so it adds up to the length of the line, and its liberties are their prices.
+- Each word is one of his own, or comes from an entry that's in the collection's dictionary at the time. Which forms an entry gives him, and which theme a word counts toward, is only tested.
+- Each footnote names every correction and every run of discards in the stretch that it quotes. That a change made twice is named twice is only tested.
+- A footnote's quotations, in its heading and its argument, count every run of ten or more of one character, and spell out the rest. A counted run takes at most 36 bytes, however long it is. A key that sends several characters, as an arrow does, makes no run and isn't counted.
+- The tally counts those same marks, so it adds up to the length of the line, and its liberties are the sum of their costs.
 - Those liberties are at most 6 more, and at most a quarter more, than in the reading that he'd find with no theory. If that reading keeps every character, so does the page. The first three poems are published with no theory.
 
 **Also proved**
@@ -90,11 +90,11 @@ The nearest poem takes the fewest liberties, among those that his grammar (src/g
 - A name may stand just where "the cat" may, and takes no determiner or adjective.
 - In his grammar, "did" is always followed by a plain verb other than "be", and a word such as "mere" by a noun, with at most one adjective between. That each word is filed under the right kind is only tested, and he trusts you on the ones that you teach.
 - A theme is a favorite just when it's in two poems, of at least three. Periods begin at least four poems apart.
-- He leaves the reading with no theory only for one that has more words on the themes that he's looking for, where every name counts as one.
-- In a new line he looks only for favorites and the present period's theme. He doesn't look for the theme of any of the last four periods, apart from the present one until it has six poems. `/revise` reads each poem for just the top favorite and its own period's theme.
+- The themes that he picks for a new line are only favorites and the present period's theme. He picks none from the last four periods, apart from the present one until it has six poems. For `/revise` he picks just the top favorite and each poem's own period's theme.
+- Given some themes, he prefers another reading to the one with no theory only if it has more words on them. A name counts as such a word. That the page is made from this choice, with the themes that he picked, is only tested.
 - The rows that he prepares for a new poem, or for `/read`, have that page's verse and tally. A change to the collection is announced only after the call that saves it has succeeded.
 
-The proofs are about calls that return, so they don't show that every line gets a poem. They take as given the line that was read, the distances between keys, the excuse for each discard, which characters can be seen, and the reading with no theory. They stop at the text of a footnote, before it's wrapped, and at the collection in memory, before it's written.
+The proofs are about calls that return, so they don't show that every line gets a poem. They trust the code that reads a line and tells a command from a poem, measures the distance between keys, picks the reason for a discard, says which characters can be seen, and finds the reading with no theory. They cover a footnote's text before it's wrapped and printed, and the collection before it's written to its file.
 
 **Checked on every call:** a reading follows his grammar, and a new edition has the same manuscripts as the last. In a file that's read, each page has to quote a line and be from an edition that's out, each poem's pages have to be in order and quote the same line, and each edition after the first has to revise a poem. Its dictionary has to have at most 200 entries, each well formed, and no two for the same word and kind. A page's text and tally aren't checked again.
 
@@ -103,7 +103,7 @@ The proofs are about calls that return, so they don't show that every line gets 
 - That an empty dictionary leaves his readings as they were, how the arguments of `/teach` and `/forget` are read, and what those commands and `/words` print.
 - The printed footnotes: that a reader can see each character and rebuild the line from them, counts and all, and that they admit to just the changes that were made, in order.
 - That a page from before he counted is printed as it was published.
-- The verse's capitals, punctuation and footnote numbers, the title, and the list of changes after `/revise`.
+- The verse's capitals, punctuation and footnote numbers, which word each footnote is for, the title, and the list of changes after `/revise`.
 - Which themes a page has, where a period opens, that he does look for a theme or a name when he may, and that he owns up when a theory changes the words.
 - That a line typed at a terminal reaches him whole, what the editing keys do, and that the line is still there after Ctrl-Z and `fg`, whether or not the output is the screen. Also what a log gets, the margin under `tee`, and that the terminal is left as he found it. These were tried only on Linux.
 - That what's printed is what he prepared, and saving and loading, through crashes, a failing disk, several sessions at once and a file from the first release.
