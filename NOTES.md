@@ -1,9 +1,7 @@
 # Notes
 
 ## Open questions
-- Should a page that was published before he counted be counted too? For now it isn't, in its headings or its arguments, since rule 5 outranks the ticket. `/revise` counts it only if its verse changes.
-- How should he write a digit that follows a count, or a × that I typed? Written plainly, twelve j's and a 3 would be ‹j×123›, which breaks rule 1. For now that one digit is written by its number, as in ‹j×12⟨U+0033⟩›.
-- Does he "have" a word that's only one of his forms in -s or his past tenses? For now he doesn't, so `/teach noun mice` takes no theme from his "mouse".
+None.
 
 ## Rules that must always hold
 1. Every key that I typed and didn't take back is in the manuscript, wherever the output goes. Each character is kept, corrected or discarded, and the footnotes give my line back exactly.
@@ -23,16 +21,17 @@
 - A capital counts as kept, and is printed as the verse needs. A run of kept spaces is printed as one gap.
 - The keyboard is US QWERTY. A character that isn't on it is further away than any key. A line that isn't UTF-8 is refused, and the session goes on.
 - A line's ending, and a byte-order mark at the start of piped input, aren't part of the line.
-- At a terminal a line may be of any length. Backspace, Ctrl-W and Ctrl-U take back a character, a word and the line, and what's taken back wasn't typed. Ctrl-D or Ctrl-@ leaves on an empty line, and Ctrl-D does nothing elsewhere. Ctrl-C or Ctrl-\ ends the session and Ctrl-Z suspends it, once he has answered the lines before it. After `fg`, the line that I was typing is still there. Any other key is part of the line.
+- At a terminal a line may be of any length. Backspace, Ctrl-W and Ctrl-U take back a character, a word and the line, and what's taken back wasn't typed. Ctrl-D or Ctrl-@ leaves on an empty line, and Ctrl-D does nothing elsewhere, except that one typed in mid-line before he starts is taken for Ctrl-@. Ctrl-C or Ctrl-\ ends the session and Ctrl-Z suspends it, once he has answered the lines before it. After `fg`, the line that I was typing is still there. With no controlling terminal, Ctrl-Z ends the session. Any other key is part of the line.
 - What I type is shown on the terminal. A pipe or a file gets the greeting and his answers, with no echoed keys, carriage returns or terminal codes. The terminal is left as he found it.
-- In a quotation, a control character, one that's invisible or looks like a space, a combining accent, or one of ‹ › ⟨ is written by its number, as in ⟨U+0009⟩. A page that was published with one bare stays as it is. A quotation keeps all its spaces, and is never broken across rows.
-- In a footnote's heading and its argument, a run of ten or more of one character is written as that character, × and the length, with no commas. Each quotation counts for itself, and the argument is wrapped by its shortened text. A digit that comes straight after a count or a typed × is written by its number. `/original` counts nothing, and leaves every digit as it is.
+- In a quotation, a control character, one that's invisible or looks like a space, a combining accent, or one of ‹ › ⟨ is written by its number, as in ⟨U+0009⟩. The blank Braille cell is an exception, and is quoted bare. A page that was published with one bare stays as it is. A quotation keeps all its spaces, and is never broken across rows.
+- In a footnote's heading and its argument, a run of ten or more of one character is written as that character, × and the length, with no commas. Each quotation counts for itself, and the argument is wrapped by its shortened text. A digit that comes straight after a count or a typed × is written by its number. So twelve j's and a 3 are ‹j×12⟨U+0033⟩›. `/original` counts nothing, and leaves every digit as it is.
+- A page that was published before he counted isn't counted, in its headings or its arguments. `/revise` counts it only if its verse changes.
 - A footnote's wrapping isn't part of a published poem. The saved text never changes, but a later release may break its rows differently.
 - A footnote names every character of its stretch that was corrected or discarded, in the order typed, with the reason.
 - Of equally near poems, he takes one with the fewest words, and of those, one with the most taught words, unless a theory prefers another.
 - A line is a command only if its first word is exactly one. With the wrong arguments it prints the help. A misspelled command is published.
 - A theme is a favorite once it's in two poems, and there are at least three poems.
-- A period opens when a theme is in two of three consecutive poems, and in more of them than the present period's theme. A period lasts at least four poems, and is named for its theme and for how its first poem was typed.
+- A period opens when a theme is in two of three consecutive poems, and in more of them than the present period's theme. None of the three may be among the present period's first four. A period is named for its theme and for how its first poem was typed.
 - In a new line he looks for the present period's theme, until that period has six poems, and for the top favorite that hasn't had one of the last four periods.
 - Whenever he's looking for a theme, also in `/revise`, every name counts as a word on it. A name with no theme makes no favorite or period.
 - A theory's reading is taken only if it has more words on those themes. If the words differ, if only by a name's capital, the page gives the nearest reading too. It lists the themes that he looked for and the poem has, and then the poem's names in the order that they appear, each once.
@@ -41,5 +40,5 @@
 - A collection that can't be read or saved ends the session with exit code 1. One that can't be read is never overwritten. That includes one with a page that quotes nothing, with editions that he couldn't have issued in that order, with two manuscripts for one poem, or with a dictionary that has an impossible entry, two for the same word and kind, or more than 200.
 - Only `noun` and `adjective` take "a" or "an" in `/teach`, and only `noun`, `verb` and `transitive` take a slash. In `/teach noun an love`, "an" is the article. The limit of 20 letters is on what I spell, so a form in -s that he makes may be longer.
 - An entry is for the word before its slash, so `/forget geese` doesn't remove `goose/geese`. `/forget` prints the help unless it's given one spelling of 2 to 20 letters.
-- An entry with no theme takes the theme of his own word of that spelling and kind, for its form in -s too, and is still printed as I gave it. "Indoor" counts as one of his adjectives. A theme that I give wins over his.
+- An entry with no theme takes the theme of his own word of that spelling and kind, for its form in -s too, and is still printed as I gave it. "Indoor" counts as one of his adjectives. A word that's only one of his forms in -s or his past tenses lends no theme, so `/teach noun mice` takes none from his "mouse". A theme that I give wins over his.
 - A name stands wherever "the cat" could, with no determiner or adjective. It has a capital in the verse, the title, its footnote's heading, Professor Dachshund's paragraph and `/career`. A poem is titled for its first name.

@@ -73,6 +73,11 @@ The nearest poem takes the fewest liberties, among those that his grammar (src/g
 | discard any other space | 5 |
 | discard anything else | 8 |
 
+## Limits
+- A Ctrl-D that's typed in mid-line before he starts is taken for Ctrl-@, and so is part of the line.
+- The blank Braille cell, U+2800, is quoted bare, though it looks like a space.
+- Ctrl-Z ends a session that has no controlling terminal.
+
 ## How sure it is
 **Proved, of every page that he adds to the collection,** whether it's new or revised, and with any dictionary:
 - Every character of the line is marked once, as kept, corrected or discarded, and the stretches that the footnotes hold join up to exactly that line. That you can read it back from the printed quotations, counts and all, is only tested.
