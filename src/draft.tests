@@ -1,7 +1,7 @@
 // Returns the line that Enter submits after these keys, and all that they showed.
-fn enter(keys: Str) -> (Text, Text) {
+fn enter(keys: [u8]) -> (Text, Text) {
   var draft = Draft(), screen = List<u8>()
-  for key in keys.bytes {
+  for key in keys {
     :echo(more) = draft.press(key) else panic("the line goes on")
     screen += more
   }
@@ -18,6 +18,13 @@ test "Backspace takes back one character, and the columns that it filled" {
   backspace_key = each("\u{7f}", "\u{8}")
   (typed, screen) = each(("x", "x<"), ("é", "é<"), ("猫", "猫<<"), ("\t", "^I<<"))
   expect enter("{backspace_key}a{typed}{backspace_key}b") == ("ab", "a{screen}b")
+}
+
+test "Backspace takes back just one byte, if the line doesn't end in a whole character" {
+  pound: [u8] = [0xa3]  // This is £ in Latin-1.
+  expect enter(concat(["milk", pound, "\u{7f}"])).0 == "milk"
+  expect enter(concat(["milk", pound, pound, "\u{7f}\u{7f}"])).0 == "milk"
+  expect enter(concat(["milké", pound, "\u{7f}\u{7f}"])).0 == "milk"
 }
 
 test "Ctrl-W takes back a word, and Ctrl-U the line" {
