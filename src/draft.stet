@@ -35,6 +35,18 @@ pub fn Draft.press(edit self, key: u8) -> Action {
   // Ctrl-Z suspends the session, and leaves the line as it was.
   claim if key == 26 { result is :suspend and @typed == old @typed }
 
+  // Backspace takes back the UTF-8 character that ends the line, or one byte if there's none.
+  claim if key is 8 | 127 {
+    was = old @typed
+    if any at in 0..was.size { is_last_char(was, at) } {
+      every at in 0..was.size {
+        if is_last_char(was, at) { @typed == was[..at] }
+      }
+    } else {
+      @typed == was[..max(was.size - 1, 0)]
+    }
+  }
+
   match key {
     '\r' | '\n' => :submit(replace(edit @typed, []))
     draft.ctrl_d | draft.early_ctrl_d if @typed.is_empty() => :leave
@@ -49,6 +61,11 @@ pub fn Draft.press(edit self, key: u8) -> Action {
       :echo(shown([key]))
     }
   }
+}
+
+// The bytes from this one on are exactly one character.
+spec fn is_last_char(typed: [u8], at: Int) -> Bool {
+  0 <= at < typed.size and utf8_whole(typed, at) and at + utf8_width(typed[at]) == typed.size
 }
 
 fn Draft.erase_from(edit self, at: Size) -> Action {
