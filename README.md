@@ -92,6 +92,7 @@ The nearest poem takes the fewest liberties, among those that his grammar (src/g
 - Neither publishing nor a new edition changes or removes a page of an edition that's out, or adds one to an earlier edition. `/revise` issues an edition just when a verse changes.
 - Teaching and forgetting change no page of any edition, and publishing and revising don't change the dictionary.
 - `/teach` replaces the entry for the same word and kind in its place, or else adds one at the end, and is refused only if that would make 201. `/forget` removes just the entries for that word, and keeps the order of the rest.
+- At a terminal, Backspace takes back just the UTF-8 character that ends the line, or one byte if there's none.
 - A name may stand just where "the cat" may, and takes no determiner or adjective.
 - In his grammar, "did" is always followed by a plain verb other than "be", and a word such as "mere" by a noun, with at most one adjective between. That each word is filed under the right kind is only tested, and he trusts you on the ones that you teach.
 - A theme is a favorite just when it's in two poems, of at least three. Periods begin at least four poems apart.
@@ -110,7 +111,7 @@ The proofs are about calls that return, so they don't show that every line gets 
 - That a page from before he counted is printed as it was published.
 - The verse's capitals, punctuation and footnote numbers, which word each footnote is for, the title, and the list of changes after `/revise`.
 - Which themes a page has, where a period opens, that he does look for a theme or a name when he may, and that he owns up when a theory changes the words.
-- That a line typed at a terminal reaches him whole, what the editing keys do, and that the line is still there after Ctrl-Z and `fg`, whether or not the output is the screen. Also what a log gets, the margin under `tee`, and that the terminal is left as he found it. These were tried only on Linux.
+- That a line typed at a terminal reaches him whole, what the other editing keys do, and that the line is still there after Ctrl-Z and `fg`, whether or not the output is the screen. Also what a log gets, the margin under `tee`, and that the terminal is left as he found it. These were tried only on Linux.
 - That what's printed is what he prepared, and saving and loading, through crashes, a failing disk, several sessions at once and a file from the first release.
 
 An ordinary line takes about a hundredth of a second. A nap of 100,000 characters takes about 35 seconds and 250 MB, or a little over two minutes if the dictionary is full of 20-letter adjectives, which are the slowest to search.

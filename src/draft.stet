@@ -73,8 +73,14 @@ fn Draft.erase_from(edit self, at: Size) -> Action {
   :echo("\u{8} \u{8}".repeat(columns).into_bytes())
 }
 
+// A last byte that doesn't complete a UTF-8 character counts as one by itself.
 fn last_char_start(typed: [u8]) -> Size {
-  typed.find_last_where(byte => byte is not 0x80..=0xbf) else 0
+  for size in 2..=4 {
+    at = typed.size - size
+    if typed.decode_char(at)?.1 == size { return at }
+  }
+
+  max(typed.size - 1, 0)
 }
 
 fn last_word_start(typed: [u8]) -> Size {
