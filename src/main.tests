@@ -972,6 +972,240 @@ test "a theme that I give counts in place of his" with scenarios {
   })
 }
 
+test "my theme wins even while he's looking for his" with scenarios {
+  with_tool(() => {
+    expect session("milk\nham\njam\n/teach mass tuna love\ntuna\ni need tuna\ntunsxvz\n/career\n")
+        .trim_end()
+      == """
+        No. 1. Ode to Milk
+
+            Milk.¹
+
+         1. milk] ‹milk›
+            Letter-perfect. Let my critics explain that.
+
+        4 characters: 4 kept, 0 corrected, 0 discarded. Liberties taken: 0.
+
+        No. 2. Ode to Ham
+
+            Ham.¹
+
+         1. ham] ‹ham›
+            Letter-perfect. Let my critics explain that.
+
+        3 characters: 3 kept, 0 corrected, 0 discarded. Liberties taken: 0.
+
+        No. 3. Ode to Jam
+
+            Jam.¹
+
+         1. jam] ‹jam›
+            Letter-perfect. Let my critics explain that.
+
+        3 characters: 3 kept, 0 corrected, 0 discarded. Liberties taken: 0.
+
+        I now see that No. 1 opened the Classical Hunger Period. Type /career for my
+        argument.
+
+        Added to my dictionary: mass tuna love
+
+        No. 4. Ode to Tuna
+
+            Tuna.¹
+
+         1. tuna] ‹tuna›
+            Letter-perfect. Let my critics explain that.
+
+        4 characters: 4 kept, 0 corrected, 0 discarded. Liberties taken: 0.
+
+        No. 5. Ode to Tuna
+
+            I¹ need² tuna.³
+
+         1. I] ‹i ›
+            Letter-perfect. Let my critics explain that.
+         2. need] ‹need ›
+            Here an editor can only stand aside.
+         3. tuna] ‹tuna›
+            Exactly as typed. I had to sit down.
+
+        11 characters: 11 kept, 0 corrected, 0 discarded. Liberties taken: 0.
+
+        No. 6. Lines on Tuna
+
+            Tuna.¹
+
+         1. tuna] ‹tunsxvz›
+            I omit ‹sx›, which came down with a neighboring key; genius has broad
+            feet. I reject ‹v›, which the poet would surely have cut in proof. For ‹z›
+            read a, next door. Keats needed more help than this.
+
+        Professor Dachshund, who merely counts keys, reads "fun sags". He forgets the
+        poet's preoccupation with love. I take 3 more liberties than he does.
+
+        7 characters: 3 kept, 1 corrected, 3 discarded. Liberties taken: 19.
+
+        The Poet's Career
+
+        The poet's great subject is hunger, found in 3 of the 6 poems ("milk", "ham",
+        "jam"). Only one who has seen the bottom of the bowl could write so.
+
+        Beneath that lies love, found in 3 of the 6 poems ("tuna"). The poet denies
+        it, and has left the room.
+
+        Nos. 1 to 6: the Classical Hunger Period ("milk", "ham", "jam"). The spelling
+        is so good that some have suspected a human.
+        """
+  })
+}
+
+test "he doesn't bend toward a word that I've taken from his theme, until I forget it"
+    with scenarios {
+  with_tool(() => {
+    expect session("milk\nham\njam\n/teach mass tuna love\ntunsxvz\n/forget tuna\ntunsxvz\n")
+        .trim_end()
+      == """
+        No. 1. Ode to Milk
+
+            Milk.¹
+
+         1. milk] ‹milk›
+            Letter-perfect. Let my critics explain that.
+
+        4 characters: 4 kept, 0 corrected, 0 discarded. Liberties taken: 0.
+
+        No. 2. Ode to Ham
+
+            Ham.¹
+
+         1. ham] ‹ham›
+            Letter-perfect. Let my critics explain that.
+
+        3 characters: 3 kept, 0 corrected, 0 discarded. Liberties taken: 0.
+
+        No. 3. Ode to Jam
+
+            Jam.¹
+
+         1. jam] ‹jam›
+            Letter-perfect. Let my critics explain that.
+
+        3 characters: 3 kept, 0 corrected, 0 discarded. Liberties taken: 0.
+
+        I now see that No. 1 opened the Classical Hunger Period. Type /career for my
+        argument.
+
+        Added to my dictionary: mass tuna love
+
+        No. 4. In Praise of Fun
+
+            Fun¹ sags.²
+
+         1. fun] ‹tun›
+            For ‹t› read f, the very next key.
+         2. sags] ‹sxvz›
+            For ‹x› read a, two keys off, and demanded by the meter. For ‹v› read g,
+            its neighbor, at which the poet was plainly aiming. For ‹z› read s, one
+            key away; the desk is known to slope.
+
+        7 characters: 3 kept, 4 corrected, 0 discarded. Liberties taken: 16.
+
+        Struck from my dictionary: mass tuna love
+
+        No. 5. Lines on Tuna
+
+            Tuna.¹
+
+         1. tuna] ‹tunsxvz›
+            I omit ‹sx›, which came down with a neighboring key; genius has broad
+            feet. I reject ‹v›, which the poet would surely have cut in proof. For ‹z›
+            read a, next door. Keats needed more help than this.
+
+        Professor Dachshund, who merely counts keys, reads "fun sags". He forgets the
+        poet's preoccupation with hunger. I take 3 more liberties than he does.
+
+        7 characters: 3 kept, 1 corrected, 3 discarded. Liberties taken: 19.
+        """
+  })
+}
+
+test "my theme is for the form in -s too" with scenarios {
+  with_tool(() => {
+    expect session("milk\nham\njam\n/teach noun egg love\ntwo eggs\ni see an egg\n/career\n")
+        .trim_end()
+      == """
+        No. 1. Ode to Milk
+
+            Milk.¹
+
+         1. milk] ‹milk›
+            Letter-perfect. Let my critics explain that.
+
+        4 characters: 4 kept, 0 corrected, 0 discarded. Liberties taken: 0.
+
+        No. 2. Ode to Ham
+
+            Ham.¹
+
+         1. ham] ‹ham›
+            Letter-perfect. Let my critics explain that.
+
+        3 characters: 3 kept, 0 corrected, 0 discarded. Liberties taken: 0.
+
+        No. 3. Ode to Jam
+
+            Jam.¹
+
+         1. jam] ‹jam›
+            Letter-perfect. Let my critics explain that.
+
+        3 characters: 3 kept, 0 corrected, 0 discarded. Liberties taken: 0.
+
+        I now see that No. 1 opened the Classical Hunger Period. Type /career for my
+        argument.
+
+        Added to my dictionary: noun egg love
+
+        No. 4. Ode to Eggs
+
+            Two¹ eggs.²
+
+         1. two] ‹two ›
+            Letter-perfect. Let my critics explain that.
+         2. eggs] ‹eggs›
+            Here an editor can only stand aside.
+
+        8 characters: 8 kept, 0 corrected, 0 discarded. Liberties taken: 0.
+
+        No. 5. Ode to the Egg
+
+            I¹ see² an³ egg.⁴
+
+         1. I] ‹i ›
+            Letter-perfect. Let my critics explain that.
+         2. see] ‹see ›
+            Here an editor can only stand aside.
+         3. an] ‹an ›
+            Exactly as typed. I had to sit down.
+         4. egg] ‹egg›
+            So in the manuscript.
+
+        12 characters: 12 kept, 0 corrected, 0 discarded. Liberties taken: 0.
+
+        The Poet's Career
+
+        The poet's great subject is hunger, found in 3 of the 5 poems ("milk", "ham",
+        "jam"). Only one who has seen the bottom of the bowl could write so.
+
+        Beneath that lies love, found in 2 of the 5 poems ("eggs", "egg"). The poet
+        denies it, and has left the room.
+
+        Nos. 1 to 5: the Classical Hunger Period ("milk", "ham", "jam"). The spelling
+        is so good that some have suspected a human.
+        """
+  })
+}
+
 // An earlier release spelled out the held keys in these two poems. Never bring the file up to date.
 const spelled_out: [u8] = embed "spelled_out.json"
 
