@@ -1,3 +1,7 @@
+import random
+import ./dictionary { Dictionary }
+import ./entry { Article, Entry, Kind }
+import ./grammar { Part }
 import ./mashing { family_words, garble, mash, pages_on }
 
 test "a theory tips a close reading" {
@@ -95,6 +99,76 @@ test "with any taught words, he bends no further, and names what he bent toward"
   words = verdict.chosen.words()
   expect not confession.contains("with .")
   expect confession.contains("with {theme.topic}") == words.any(word => word.theme == theme)
+}
+
+// The kind that I'd give to teach him a word like this.
+table kind_of(part: Part) -> Kind? {
+  :noun(:mass)               => :mass
+  :noun(_)                   => :noun
+  :adjective or :attributive => :adjective
+  :verb(:intransitive, _)    => :verb
+  :verb(:transitive, _)      => :transitive
+  :adverb                    => :adverb
+  :name                      => :name
+  :cry                       => :cry
+  else                       => none
+}
+
+// Returns a faultless line that has this word of his.
+fn line_with(word: Word) -> Text {
+  article = if word.sound() is :vowel { "an" } else { "a" }
+  match word.part {
+    :noun(:singular) => "{article} {word.spelling}"
+    :adjective | :attributive => "{article} {word.spelling} cat"
+    :verb(pattern, form) => {
+      subject = if form is :sleeps { "she" } else { "i" }
+      "{subject} {word.spelling}{if pattern is :transitive { " me" } else { "" }}"
+    }
+    :adverb => "i sit {word.spelling}"
+    else => word.spelling
+  }
+}
+
+// Makes up an entry that's close to this word of his, though it may be of another kind, or have it
+// only after the slash.
+fn entry_near(own: Word, edit rng: random.Rng) -> Entry {
+  his_kind = kind_of(own.part) else panic("a word with a theme can be taught")
+  kind = if rng.below(4) == 0 { Kind.all[rng.below(Kind.all.size)] } else { his_kind }
+  is_form = kind.has_form_in_s and rng.below(3) == 0
+  Entry {
+    kind,
+    article: if kind.takes_article { Article.all.get(rng.below(3)) } else { none },
+    word: if is_form { "zz" } else { own.spelling },
+    with_s: if is_form { some(own.spelling) } else { none },
+    theme: Theme.all.get(rng.below(Theme.all.size + 4)),
+  }
+}
+
+test "whatever he's looking for, a word counts toward my theme, and otherwise keeps its own" (
+  seed: u64,
+) {
+  set_time_limit(120s)
+  var rng = random.new(seed), dictionary = Dictionary()
+  themed = lexicon.words.filter(word => word.theme is not none)
+  part = each(Set.of(themed.map(word => word.part)).keys())
+  own = rng.choice(themed.filter(word => word.part == part)) else panic("he has such a word")
+  for _ in 0..=rng.below(3) { expect dictionary.teach(entry_near(own, edit rng)) }
+
+  sought: List<Theme> = [own.theme else panic("it has a theme")]
+  verdict = judge(line_with(own).char_list(), sought, dictionary.words())
+  for word in verdict.chosen.words() + verdict.nearest.words() {
+    mine = dictionary.entries.filter(given => {
+      given.theme is not none
+        and kind_of(word.part) == given.kind
+        and given.words().any(form => form.spelling == word.spelling)
+    })
+
+    if mine.is_empty() {
+      expect lexicon.words.has(word) or dictionary.entries.any(known => known.words().has(word))
+    } else {
+      expect mine.any(given => given.theme == word.theme)
+    }
+  }
 }
 
 // Returns a career that has this many poems on each theme in turn.
