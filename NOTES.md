@@ -14,6 +14,7 @@ None.
 8. Teaching and forgetting change no published page, nor the career. The dictionary is saved before he answers, and another session uses it from its next line.
 9. However long a key is held, it takes only a few columns of a quotation in a footnote, on any page that he publishes now.
 10. Counting changes no verse, title or tally.
+11. On a new page, a theme that I've given a word wins over his.
 
 ## Other rules
 - "Did" never takes "be". "Mere" and "indoor" stand only before a noun, with or without another adjective between. Odd sense, as in "I hug me", is the poet's privilege. But he trusts what I teach, so `/teach verb be` allows "I did be".
@@ -40,5 +41,6 @@ None.
 - A collection that can't be read or saved ends the session with exit code 1. One that can't be read is never overwritten. That includes one with a page that quotes nothing, with editions that he couldn't have issued in that order, with two manuscripts for one poem, or with a dictionary that has an impossible entry, two for the same word and kind, or more than 200.
 - Only `noun` and `adjective` take "a" or "an" in `/teach`, and only `noun`, `verb` and `transitive` take a slash. In `/teach noun an love`, "an" is the article. The limit of 20 letters is on what I spell, so a form in -s that he makes may be longer.
 - An entry is for the word before its slash, so `/forget geese` doesn't remove `goose/geese`. `/forget` prints the help unless it's given one spelling of 2 to 20 letters.
-- An entry with no theme takes the theme of his own word of that spelling and kind, for its form in -s too, and is still printed as I gave it. "Indoor" counts as one of his adjectives. A word that's only one of his forms in -s or his past tenses lends no theme, so `/teach noun mice` takes none from his "mouse". A theme that I give wins over his.
+- An entry with no theme takes the theme of his own word of that spelling and kind, for its form in -s too, and is still printed as I gave it. "Indoor" counts as one of his adjectives. A word that's only one of his forms in -s or his past tenses lends no theme, so `/teach noun mice` takes none from his "mouse".
+- If my entry has a theme, each form that it gives counts toward that theme as that kind of word, whatever he's looking for, also in `/revise`. That goes by spelling and kind, so `/teach noun mice love` takes his plural "mice" too, and `/teach verb lay love` his past tense. Other kinds and forms keep his theme, and `/forget` gives it back. If two of my entries give one form different themes, he may count it toward either.
 - A name stands wherever "the cat" could, with no determiner or adjective. It has a capital in the verse, the title, its footnote's heading, Professor Dachshund's paragraph and `/career`. A poem is titled for its first name.

@@ -57,7 +57,7 @@ Each collection has a dictionary of up to 200 entries, which is kept in its file
 - KIND is `name`, `noun`, `mass` (like "milk"), `adjective`, `verb` (like "sit"), `transitive` (like "chase"), `adverb` or `cry`. Teaching the same word and kind again replaces its entry.
 - A `noun` or an `adjective` takes "a" or "an" by its first letter, unless you say which.
 - Each spelling is 2 to 20 letters, a to z. A `noun`, `verb` or `transitive` gets a regular form in -s, unless you spell one after a slash.
-- THEME is hunger, sleep, hunt, night, water, love, sorrow, ruin or home. If you give none, and he has that word of his own as the same kind, yours takes his theme. So after `/teach mass tuna`, "tuna" still counts toward hunger.
+- THEME is hunger, sleep, hunt, night, water, love, sorrow, ruin or home. If you give none, and he has that word of his own as the same kind, yours takes his theme. So after `/teach mass tuna`, "tuna" still counts toward hunger. If you give one, each form of your entry counts toward it and not toward his, until you `/forget` the word. His other forms and kinds keep his theme.
 
 He uses a taught word like his own of that kind, and keeps his own use of it too. A name stands wherever "the cat" could, and gives the poem its title. Whenever he's looking for a theme, he looks for every name as well. Published pages stay as they are until `/revise`, which rereads them with the words that he has then.
 
@@ -82,7 +82,7 @@ The nearest poem takes the fewest liberties, among those that his grammar (src/g
 **Proved, of every page that he adds to the collection,** whether it's new or revised, and with any dictionary:
 - Every character of the line is marked once, as kept, corrected or discarded, and the stretches that the footnotes hold join up to exactly that line. That you can read it back from the printed quotations, counts and all, is only tested.
 - Each letter of the verse is a typed character, kept or corrected, in the order typed. He adds no words but his note that the poet was called away. Outside a word nothing is corrected, and only a space or one of `. , ; : ! ?` is kept.
-- Each word is one of his own, or comes from an entry that's in the collection's dictionary at the time. Which forms an entry gives him, and which theme a word counts toward, is only tested.
+- Each word is one of his own, or comes from an entry that's in the collection's dictionary at the time. Which forms an entry gives him is only tested.
 - Each footnote names every correction and every run of discards in the stretch that it quotes. That a change made twice is named twice is only tested.
 - A footnote's quotations, in its heading and its argument, count every run of ten or more of one character, and spell out the rest. A counted run takes at most 36 bytes, however long it is. A key that sends several characters, as an arrow does, makes no run and isn't counted.
 - The tally counts those same marks, so it adds up to the length of the line, and its liberties are the sum of their costs.
@@ -95,6 +95,7 @@ The nearest poem takes the fewest liberties, among those that his grammar (src/g
 - At a terminal, Backspace takes back just the UTF-8 character that ends the line, or one byte if there's none.
 - A name may stand just where "the cat" may, and takes no determiner or adjective.
 - In his grammar, "did" is always followed by a plain verb other than "be", and a word such as "mere" by a noun, with at most one adjective between. That each word is filed under the right kind is only tested, and he trusts you on the ones that you teach.
+- Whatever he's looking for, a word in his reading has the theme that you gave to that spelling and kind, and not his. Any other word keeps the one that it's listed with. Which forms are of one kind, and that an entry hands its theme to its forms, is only tested.
 - A theme is a favorite just when it's in two poems, of at least three. Periods begin at least four poems apart.
 - The themes that he picks for a new line are only favorites and the present period's theme. He picks none from the last four periods, apart from the present one until it has six poems. For `/revise` he picks just the top favorite and each poem's own period's theme.
 - Given some themes, he prefers another reading to the one with no theory only if it has more words on them. A name counts as such a word. That the page is made from this choice, with the themes that he picked, is only tested.

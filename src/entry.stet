@@ -63,7 +63,9 @@ fn Entry.spelled(self) -> Text {
 pub fn Entry.words(self) -> List<Word> {
   forms = lexicon.forms(@kind.filed_as, @spelled())
   theme = @theme else own_theme(@word, forms[0].1)
-  forms.map(((spelling, part)) => Word { spelling, part, theme, said: @article?.sound })
+  forms.map(((spelling, part)) => {
+    Word { spelling, part, theme, said: @article?.sound, is_theme_given: @theme is not none }
+  })
 }
 
 // Returns the theme of his own word of this kind. To whoever teaches it, "indoor" is an adjective.

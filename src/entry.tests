@@ -75,7 +75,8 @@ test "a taught word is just like one of his own of that kind" {
     ("cry alas", "alas"),
   )
 
-  expect taught(arguments) == lexicon.words.filter(word => own.words().has(word.spelling))
+  expect taught(arguments).map(word => Word { ..word, is_theme_given: false })
+    == lexicon.words.filter(word => own.words().has(word.spelling))
 }
 
 test "a word begins with the sound of its first letter, unless I give its article" {

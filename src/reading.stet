@@ -33,13 +33,13 @@ pub spec fn Piece.is_earned(self) -> Bool {
   }
 }
 
-// Each word is one of his own, or one of these.
+// Each word is one of his own, or one of these, and has the theme that it counts toward.
 pub spec fn Reading.keeps_to(self, taught: [Word]) -> Bool {
   every piece in @pieces { piece.sense.keeps_to(taught) }
 }
 
 pub spec fn Sense.keeps_to(self, taught: [Word]) -> Bool {
-  if self is :word(word) { lexicon.words.has(word) or taught.has(word) } else { true }
+  if self is :word(word) { lexicon.vocabulary(taught).has(word) } else { true }
 }
 
 pub spec fn is_stop(typed: Char) -> Bool { typed is '.' | ',' | ';' | ':' | '!' | '?' }

@@ -18,7 +18,7 @@ pub fn favoring(line: [Char], themes: [Theme], pull: Int, taught: [Word] = []) -
 
   var search = Search.new(line.size, themes, pull, taught)
   for at, stroke in marks.strokes(line) {
-    invariant search.typed == line[..at] and search.words == lexicon.words + taught
+    invariant search.typed == line[..at] and search.words == lexicon.vocabulary(taught)
 
     search.advance(stroke)
   }
@@ -136,13 +136,13 @@ type Search {
   }
 
 fn Search.new(line_size: Size, themes: [Theme], pull: Int, taught: [Word]) -> Search {
-  claim result.typed.is_empty() and result.words == lexicon.words + taught
+  claim result.typed.is_empty() and result.words == lexicon.vocabulary(taught)
 
   // One liberty outweighs all the words that the line could hold.
   claim result.scale > line_size
 
   scale = line_size + 1
-  words = lexicon.words + taught
+  words = lexicon.vocabulary(taught)
   routes = own_routes + find_routes(taught, first: lexicon.words.size)
   word_scores = words.map(word => if word.is_sought(themes) { -pull * scale } else { 1 })
 
