@@ -1414,3 +1414,175 @@ test "/revise leaves a page whose verse is the same, whatever its themes would n
     expect session("/career").contains("I have no theory yet.")
   })
 }
+
+test "/revise comes to rest, in later sessions too, until the dictionary changes" with scenarios {
+  with_tool(() => {
+    expect session(
+      "clfrkbdumghoioek\nlawxhnqnzrqj\nnkcdbskxixobe\nvwwoqsnllyxrzp\n/revise\n/revise\n/revise\n/revise\n"
+    ).trim_end() == """
+      No. 1. Ode to Pork
+
+          Cod¹ rubs² high³ pork.⁴
+
+       1. cod] ‹clf›
+          For ‹l› read o, next door. Keats needed more help than this. For ‹f› read
+          d, adjacent, and hidden at the time by the tail.
+       2. rubs] ‹rkbd›
+          For ‹k› read u, two keys off: the legs were still short at this date. For
+          ‹d› read s, a whisker's breadth away.
+       3. high] ‹umgh›
+          For ‹u› read h, the key beside it. No serious scholar disputes this. For
+          ‹m› read i, two keys off, and demanded by the meter.
+       4. pork] ‹oioek›
+          For ‹o› read p, which it touches. The sense requires it. I omit ‹i›, the
+          work of the other toes. For ‹e› read r, one key over, a common slip among
+          writers with four feet.
+
+      16 characters: 7 kept, 8 corrected, 1 discarded. Liberties taken: 36.
+
+      No. 2. Elegy for the Rag
+
+          Laws¹ nab² a³ rag.⁴
+
+       1. laws] ‹lawxh›
+          For ‹x› read s, a near miss, of the kind that Homer made daily. I omit
+          ‹h›, pressed in passing by the fur.
+       2. nab] ‹nqn›
+          For ‹q› read a, its neighbor. Professor Dachshund disagrees, which settles
+          it. For ‹n› read b, adjacent, and at this paw size much the same thing.
+       3. a] ‹z›
+          For ‹z› read a, the next key, which had a crumb on it.
+       4. rag] ‹rqj›
+          For ‹q› read a, one key off; I was present, and saw the intention. For ‹j›
+          read g, two keys off, but the poet was stretching.
+
+      12 characters: 5 kept, 6 corrected, 1 discarded. Liberties taken: 26.
+
+      No. 3. Lines on the Sock
+
+          No¹ dry² sock³ sobs.⁴
+
+       1. no] ‹nk›
+          For ‹k› read o, close enough to have been warmed by the same toe.
+       2. dry] ‹cdb›
+          For ‹c› read d, a neighbor, and so much more beautiful. For ‹d› read r,
+          the very next key. For ‹b› read y, two keys off, and demanded by the
+          meter.
+       3. sock] ‹skxi›
+          For ‹k› read o, its neighbor, at which the poet was plainly aiming. For
+          ‹x› read c, one key away; the desk is known to slope. For ‹i› read k, next
+          door. Keats needed more help than this.
+       4. sobs] ‹xobe›
+          For ‹x› read s, adjacent, and hidden at the time by the tail. For ‹e› read
+          s, a whisker's breadth away.
+
+      13 characters: 4 kept, 9 corrected, 0 discarded. Liberties taken: 31.
+
+      No. 4. Ode to the Trap
+
+          Alas,¹ no² trap.³
+
+       1. alas] ‹vwwoqs›
+          I reject ‹v›, which I attribute to the dog. For ‹w› read a, next door.
+          Keats needed more help than this. I omit ‹w›, a held key: this is
+          emphasis, not spelling. For ‹o› read l, adjacent, and hidden at the time
+          by the tail. For ‹q› read a, a whisker's breadth away.
+       2. no] ‹nll›
+          For ‹l› read o, the key beside it. No serious scholar disputes this. I
+          omit ‹l›, a held key: a bird had passed the window.
+       3. trap] ‹yxrzp›
+          For ‹y› read t, which it touches. The sense requires it. I reject ‹x›,
+          which the poet would surely have cut in proof. For ‹z› read a, one key
+          over, a common slip among writers with four feet.
+
+      14 characters: 4 kept, 6 corrected, 4 discarded. Liberties taken: 36.
+
+      I now see that No. 2 opened the Experimental Hunting Period. Type /career for
+      my argument.
+
+      Edition 2, purged of the errors of my predecessor, who was myself.
+
+      No. 2. Ode to the Rat
+          was: Laws¹ nab² a³ rag.⁴
+          now: Laws¹ nab² a³ rat.⁴
+
+      No. 3. Against Mice
+          was: No¹ dry² sock³ sobs.⁴
+          now: Mice¹ hid.² / I³ dine.⁴
+
+      Edition 3, purged of the errors of my predecessor, who was myself.
+
+      No. 1. Ode to Pork
+          was: Cod¹ rubs² high³ pork.⁴
+          now: Cod¹ runs² into³ pork.⁴
+
+      I stand by every word of edition 3.
+
+      I stand by every word of edition 3.
+      """
+
+    expect session("/revise\n/teach cry zzzzzzzzzzzzzzzz\n/revise\n/revise\n").trim_end() == """
+      I stand by every word of edition 3.
+
+      Added to my dictionary: cry zzzzzzzzzzzzzzzz
+
+      Edition 4, purged of the errors of my predecessor, who was myself.
+
+      No. 1. Ode to Pork
+          was: Cod¹ runs² into³ pork.⁴
+          now: Cod¹ rubs² high³ pork.⁴
+
+      I stand by every word of edition 4.
+      """
+  })
+}
+
+test "he may go back to earlier verses, if the dictionary has changed since" with scenarios {
+  with_tool(() => {
+    expect session(
+      "i love mummy\n/teach name mummy\n/revise\n/forget mummy\n/revise\n/teach name mummy\n/revise\n/revise\n"
+    ).trim_end() == """
+      No. 1. Lines on Joy
+
+          I¹ love² my³ joy.⁴
+
+       1. I] ‹i ›
+          Here an editor can only stand aside.
+       2. love] ‹love ›
+          Exactly as typed. I had to sit down.
+       3. my] ‹mu›
+          For ‹u› read y, one key off; I was present, and saw the intention.
+       4. joy] ‹mmy›
+          For ‹m› read j, close enough to have been warmed by the same toe. For ‹m›
+          read o, two keys off, and demanded by the meter.
+
+      12 characters: 9 kept, 3 corrected, 0 discarded. Liberties taken: 13.
+
+      Added to my dictionary: name mummy
+
+      Edition 2, purged of the errors of my predecessor, who was myself.
+
+      No. 1. Ode to Mummy
+          was: I¹ love² my³ joy.⁴
+          now: I¹ love² Mummy.³
+
+      Struck from my dictionary: name mummy
+
+      Edition 3, purged of the errors of my predecessor, who was myself.
+
+      No. 1. Lines on Joy
+          was: I¹ love² Mummy.³
+          now: I¹ love² my³ joy.⁴
+
+      Added to my dictionary: name mummy
+
+      Edition 4, purged of the errors of my predecessor, who was myself.
+
+      No. 1. Ode to Mummy
+          was: I¹ love² my³ joy.⁴
+          now: I¹ love² Mummy.³
+
+      I stand by every word of edition 4.
+      """
+  })
+}
