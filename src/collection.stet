@@ -15,6 +15,8 @@ pub type Collection {
   pub readonly edition: Int,
   works: List<Work>,
   pub readonly dictionary: Dictionary = Dictionary(),
+  // How many editions he's issued since the dictionary last changed. An older file starts at 0.
+  revisions: Size = 0,
 }
   // A file is tested for the first four of these claims.
   // Every page is from an edition that's out, and quotes a line.
@@ -30,7 +32,7 @@ pub type Collection {
     }
   }
   // Editions count from 1, and each after the first revised some poem.
-  claim @edition >= 1
+  claim @edition >= 1 and @revisions < @edition
   claim every edition in 1..@edition {
     any work in @works {
       any printing in work.printings[1..] { printing.edition - 1 == edition }
@@ -48,8 +50,26 @@ pub type Collection {
       if edition < @edition { @page(number, edition) == (old self).page(number, edition) }
     }
   }
+  // The editions that have stood are counted afresh when the dictionary changes, and only then.
+  claim every method {
+    @dictionary_edition()
+      == if @dictionary == old @dictionary { (old self).dictionary_edition() } else { @edition }
+  }
+  // No new edition has just the verses of one of those, so revising can't go round in circles.
+  claim every method {
+    if @edition != old @edition {
+      every earlier in @dictionary_edition()..@edition {
+        any number in 1..=@works.size {
+          @page(number, earlier)?.verse != @page(number, @edition)?.verse
+        }
+      }
+    }
+  }
 
-pub Collection is Json { is_saved = true }
+pub Collection is Json {
+  is_saved = true
+  omits_defaults = true
+}
 
 pub fn Collection.new() -> Collection { Collection { edition: 1, works: [] } }
 
@@ -95,6 +115,17 @@ pub spec fn Collection.present(self) -> [Page] {
   @works.map(work => work.printings[work.printings.size - 1].page)
 }
 
+// Returns the edition that stood when the dictionary last changed.
+pub fn Collection.dictionary_edition(self) -> Int { @edition - @revisions }
+
+// Says whether an edition that has stood since then has just the verses of these pages. One from
+// before the last poem was written doesn't.
+pub fn Collection.has_stood(self, pages: [Page]) -> Bool {
+  any edition in @dictionary_edition()..=@edition {
+    every at, poem in pages { @page(at + 1, edition)?.verse == poem.verse }
+  }
+}
+
 // Adds a poem to the present edition.
 pub fn Collection.publish(edit self, take page: Page) {
   require page.has_manuscript()
@@ -110,18 +141,34 @@ pub fn Collection.reissue(edit self, pages: [Page]) {
   require every poem in pages { poem.has_manuscript() }
   require every at, poem in pages { poem.original() == @works[at].latest().original() }
   require any at, poem in pages { poem != @works[at].latest() }
+  proved require not @has_stood(pages)
   claim @edition == old @edition + 1 and @present() == pages
 
   @edition += 1
+  @revisions += 1
   for at, page in pages {
     if page != @works[at].latest() {
       @works[at].printings.push(Printing { edition: @edition, page })
     }
   }
+
+  prove every at, poem in pages { @page(at + 1, @edition) == poem }
+  prove every number: Int, earlier: Int {
+    if earlier < @edition { @page(number, earlier) == (old self).page(number, earlier) }
+  }
 }
 
 // Returns false if there's no room.
-pub fn Collection.teach(edit self, take entry: Entry) -> Bool { @dictionary.teach(entry) }
+pub fn Collection.teach(edit self, take entry: Entry) -> Bool {
+  is_known = @dictionary.entries.has(entry)
+  has_room = @dictionary.teach(entry)
+  if has_room and not is_known { @revisions = 0 }
+  has_room
+}
 
 // Returns the entries that were removed.
-pub fn Collection.forget(edit self, word: Str) -> List<Entry> { @dictionary.forget(word) }
+pub fn Collection.forget(edit self, word: Str) -> List<Entry> {
+  struck = @dictionary.forget(word)
+  if not struck.is_empty() { @revisions = 0 }
+  struck
+}
