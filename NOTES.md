@@ -15,6 +15,7 @@ None.
 9. However long a key is held, it takes only a few columns of a quotation in a footnote, on any page that he publishes now.
 10. Counting changes no verse, title or tally.
 11. On a new page, a theme that I've given a word wins over his.
+12. If I only keep asking for `/revise`, he comes to rest.
 
 ## Other rules
 - "Did" never takes "be". "Mere" and "indoor" stand only before a noun, with or without another adjective between. Odd sense, as in "I hug me", is the poet's privilege. But he trusts what I teach, so `/teach verb be` allows "I did be".
@@ -36,7 +37,8 @@ None.
 - In a new line he looks for the present period's theme, until that period has six poems, and for the top favorite that hasn't had one of the last four periods.
 - Whenever he's looking for a theme, also in `/revise`, every name counts as a word on it. A name with no theme makes no favorite or period.
 - A theory's reading is taken only if it has more words on those themes. If the words differ, if only by a name's capital, the page gives the nearest reading too. It lists the themes that he looked for and the poem has, and then the poem's names in the order that they appear, each once.
-- Only the user calls for a new edition. `/revise` rereads each poem with the words that he has then, for its own period's theme and the top favorite. The limit on bending is measured from the nearest reading, so editions can't drift. A page is replaced only if its verse changes, whatever its title, themes or footnotes would now be. If no verse changes, there's no new edition.
+- Only the user calls for a new edition. `/revise` rereads each poem with the words that he has then, for its own period's theme and the top favorite. The limit on bending is measured from the nearest reading, so editions can't drift. A page is replaced only if its verse changes, whatever its title, themes or footnotes would now be.
+- He issues no edition whose verses, for all its poems, are just those of one that has stood since the dictionary last changed. That includes the present one, and the one that stood when it changed, but not one that lacks a poem. He says `I stand by every word of edition N.` instead. Teaching an entry that he already has, or forgetting a word that he hasn't, is no change. A file from an earlier release counts from the edition that it's at.
 - New poems join the present edition. The career is worked out from that edition, so a revision may redraw the periods.
 - A collection that can't be read or saved ends the session with exit code 1. One that can't be read is never overwritten. That includes one with a page that quotes nothing, with editions that he couldn't have issued in that order, with two manuscripts for one poem, or with a dictionary that has an impossible entry, two for the same word and kind, or more than 200.
 - Only `noun` and `adjective` take "a" or "an" in `/teach`, and only `noun`, `verb` and `transitive` take a slash. In `/teach noun an love`, "an" is the article. The limit of 20 letters is on what I spell, so a form in -s that he makes may be longer.

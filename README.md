@@ -43,7 +43,9 @@ Run `tmp/main` by itself for a session. The works are kept in collected-works.js
 | `/forget Miso` | striking out each entry for that word |
 | `/help`, `/quit` | this list, and the way out |
 
-A collection's file is trusted. Its pages are printed as the file has them, even if someone has put terminal codes there, so only open one from someone you trust. Several sessions may share a file, but each poem is read in the light of all those before it, so a second session may wait until he has finished with the first one's line. Once this release has published a page in a file, an earlier release refuses that file, and leaves it as it is.
+`/revise` never goes back to the verses of an edition that has stood since the dictionary last changed, so if you keep asking, he comes to rest.
+
+A collection's file is trusted. Its pages are printed as the file has them, even if someone has put terminal codes there, so only open one from someone you trust. Several sessions may share a file, but each poem is read in the light of all those before it, so a second session may wait until he has finished with the first one's line. Once this release has saved a file, an earlier release may refuse it, and then leaves it as it is.
 
 To keep a record of a session, run `tmp/main | tee log`. Lines of any length arrive whole, and the keys work as usual. The log has his answers, and what you type is only on the screen. Each row begins at the margin, unless you type ahead and `tee` is more than a hundredth of a second behind him. Your keys may then be shown in front of its row.
 
@@ -89,7 +91,8 @@ The nearest poem takes the fewest liberties, among those that his grammar (src/g
 - Those liberties are at most 6 more, and at most a quarter more, than in the reading that he'd find with no theory. If that reading keeps every character, so does the page. The first three poems are published with no theory.
 
 **Also proved**
-- Neither publishing nor a new edition changes or removes a page of an edition that's out, or adds one to an earlier edition. `/revise` issues an edition just when a verse changes.
+- Neither publishing nor a new edition changes or removes a page of an edition that's out, or adds one to an earlier edition.
+- `/revise` issues an edition just when its verses differ from those of every edition that has stood since the dictionary last changed. Otherwise it changes nothing.
 - Teaching and forgetting change no page of any edition, and publishing and revising don't change the dictionary.
 - `/teach` replaces the entry for the same word and kind in its place, or else adds one at the end, and is refused only if that would make 201. `/forget` removes just the entries for that word, and keeps the order of the rest.
 - At a terminal, Backspace takes back just the UTF-8 character that ends the line, or one byte if there's none.
@@ -103,7 +106,7 @@ The nearest poem takes the fewest liberties, among those that his grammar (src/g
 
 The proofs are about calls that return, so they don't show that every line gets a poem. They trust the code that reads a line and tells a command from a poem, measures the distance between keys, picks the reason for a discard, says which characters can be seen, and finds the reading with no theory. They cover a footnote's text before it's wrapped and printed, and the collection before it's written to its file.
 
-**Checked on every call:** a reading follows his grammar, and a new edition has the same manuscripts as the last. In a file that's read, each page has to quote a line and be from an edition that's out, each poem's pages have to be in order and quote the same line, and each edition after the first has to revise a poem. Its dictionary has to have at most 200 entries, each well formed, and no two for the same word and kind. A page's text and tally aren't checked again.
+**Checked on every call:** a reading follows his grammar, and a new edition has the same manuscripts as the last. In a file that's read, each page has to quote a line and be from an edition that's out, each poem's pages have to be in order and quote the same line, each edition after the first has to revise a poem, and the one that stood when the dictionary last changed has to be out. Its dictionary has to have at most 200 entries, each well formed, and no two for the same word and kind. A page's text and tally aren't checked again.
 
 **Only tested**
 - That every line gets a poem, and that the reading with no theory is the nearest, with ties going to the fewest words and then the most taught ones. It's compared with an exhaustive search on lines of up to 13 characters, and with a quicker model on drawn lines of up to 60 and fixed ones of up to 120. Both models use his keyboard, grammar and vocabulary, which have tests of their own.

@@ -54,6 +54,13 @@ test "an empty collection is in its first edition" {
   expect load(each(-1, 0, 2), []) is none
 }
 
+test "a file can't count more revisions than it has had" {
+  expect decode(`{"edition":1,"works":[],"revisions":0}`) == Collection()
+  expect decode(
+    each(`{"edition":1,"works":[],"revisions":1}`, `{"edition":1,"works":[],"revisions":-1}`)
+  ) fails _
+}
+
 fn load_entries(entries: Str) -> List<Text>? {
   saved = `{"edition":1,"works":[],"dictionary":{"entries":[` + entries + "]}}"
   some(decode(saved).dictionary.entries.map(entry => entry.text())) catch _ { none }

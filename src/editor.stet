@@ -98,17 +98,30 @@ pub fn publish(edit works: Collection, manuscript: Str) -> List<Text> {
   lines
 }
 
-// Reads every manuscript again, and issues a new edition if any poem comes out differently.
+// Reads every manuscript again, and issues a new edition unless the verses are those of one that
+// has stood since the dictionary last changed.
 pub fn revise(edit works: Collection) -> List<Text> {
   spec earlier = (old works).pages()
   spec known = (old works).dictionary.words()
   claim works.present().size == earlier.size and keeps_editions(works, old works)
   claim works.dictionary == old works.dictionary
 
-  // Each poem is read for its own themes, and is replaced just if its verse comes out differently.
-  claim every at, was in earlier {
-    reread = edit_poem(was.original(), theory.in_hindsight(earlier)[at], known)
-    works.present()[at] == if reread.verse == was.verse { was } else { reread }
+  // Each poem is read for its own themes. A new edition replaces it just if its verse differs.
+  claim if works.edition != old works.edition {
+    every at, was in earlier {
+      reread = edit_poem(was.original(), theory.in_hindsight(earlier)[at], known)
+      works.present()[at] == if reread.verse == was.verse { was } else { reread }
+    }
+  }
+
+  // He issues none only if those verses have stood, and then he changes nothing.
+  claim if works.edition == old works.edition {
+    works == old works and any edition in works.dictionary_edition()..=works.edition {
+      every at, was in earlier {
+        reread = edit_poem(was.original(), theory.in_hindsight(earlier)[at], known)
+        works.page(at + 1, edition)?.verse == reread.verse
+      }
+    }
   }
 
   // A page that's replaced keeps to the rules, with its bend measured from the nearest reading.
@@ -127,7 +140,6 @@ pub fn revise(edit works: Collection) -> List<Text> {
       poem == former[done] or is_fair_revision(poem, former[done], taught)
     }
 
-    invariant changes.is_empty() == (pages == former)
     invariant pages[at..] == former[at..]
     invariant every done in 0..at {
       reread = edit_poem(former[done].original(), themes[done], taught)
@@ -142,7 +154,7 @@ pub fn revise(edit works: Collection) -> List<Text> {
     pages[at] = now
   }
 
-  if changes.is_empty() { return ["I stand by every word of edition {works.edition}."] }
+  if works.has_stood(pages) { return ["I stand by every word of edition {works.edition}."] }
   works.reissue(pages)
   paragraph("Edition {works.edition}, purged of the errors of my predecessor, who was myself.")
     + changes

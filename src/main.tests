@@ -1586,3 +1586,35 @@ test "he may go back to earlier verses, if the dictionary has changed since" wit
       """
   })
 }
+
+// From edition 2 on, each revision of these would undo the one before.
+const restless = "clfrkbdumghoioek\nlawxhnqnzrqj\nnkcdbskxixobe\nvwwoqsnllyxrzp\n"
+
+test "a command that leaves the dictionary as it was doesn't unsettle him" with scenarios {
+  set_time_limit(120s)
+  with_tool(() => {
+    _ = session("{restless}/teach cry zzzzzzzzzzzzzzzz\n/revise\n/revise")
+    expect session("/teach cry zzzzzzzzzzzzzzzz\n/forget zz\n/revise")
+      .ends_with("\n\nI stand by every word of edition 3.\n\n")
+  })
+}
+
+test "an edition from before the last poem doesn't hold back a revision" with scenarios {
+  set_time_limit(120s)
+  with_tool(() => {
+    _ = session("{restless}/revise\n/revise\no")
+    expect session("/revise").starts_with("Edition 4, ")
+    expect session("/revise") == "I stand by every word of edition 4.\n\n"
+  })
+}
+
+test "an earlier release's file counts from the edition that it's at" with scenarios {
+  set_time_limit(120s)
+  with_tool(() => {
+    _ = session("{restless}/revise\n/revise")
+    saved = read_file("collected-works.json") else panic("it was saved")
+    write_file("collected-works.json", saved.replace(`,"revisions":2`, ""))
+    expect session("/revise").starts_with("Edition 4, ")
+    expect session("/revise") == "I stand by every word of edition 4.\n\n"
+  })
+}
