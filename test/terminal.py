@@ -1,60 +1,10 @@
 #!/usr/bin/env python3
 # Types at the built program, $PROGRAM, through a real terminal, whose limits a fake one lacks.
-import fcntl, functools, json, os, pathlib, random, select, signal, subprocess, tempfile, termios, time
-
-PROGRAM = os.environ["PROGRAM"]
-END_OF_GREETING = "as Ctrl-D does"
+import functools, pathlib, random, signal, subprocess, tempfile
+from typist import END_OF_GREETING, PIPELINES, PROGRAM, Job, Terminal, manuscripts
 
 # His output goes to the screen, through tee to both the screen and a log, or just to a log file.
 OUTPUTS = ["screen", "tee", "file"]
-
-
-class Terminal:
-    def __init__(self):
-        self.shown = b""
-        self.terminal, self.device = os.openpty()
-        os.set_blocking(self.terminal, False)
-
-        # The user has a setting of their own, which going back to the defaults would lose.
-        modes = termios.tcgetattr(self.terminal)
-        modes[6][termios.VKILL] = b"\x18"
-        termios.tcsetattr(self.terminal, termios.TCSANOW, modes)
-        self.first_modes = termios.tcgetattr(self.terminal)
-
-    # If it isn't the controlling terminal, as after `su -c`, the program can't open /dev/tty.
-    def start(self, command, output=None, is_controlling=True):
-        self.process = subprocess.Popen(
-            command, stdin=self.device, stdout=output or self.device, stderr=self.device,
-            env={**os.environ, "PS1": "ready> ", "ENV": ""}, start_new_session=True,
-            preexec_fn=lambda: is_controlling and fcntl.ioctl(0, termios.TIOCSCTTY, 0))
-        os.close(self.device)
-
-    # Types as fast as the terminal allows, and then waits for some text in `watched`, which is the
-    # screen unless it's given, or for the session to end.
-    def type(self, text, until=None, watched=None):
-        watched = watched or (lambda: self.shown)
-        keys, start, deadline = text.encode(), len(watched()), time.monotonic() + 120
-        start = start if keys else 0
-        while keys or not until or until.encode() not in watched()[start:]:
-            assert time.monotonic() < deadline, f"he stopped after {self.shown[-300:]}"
-            can_read, can_write, _ = select.select([self.terminal], [self.terminal] * bool(keys), [], 0.05)
-            if can_write:
-                keys = keys[os.write(self.terminal, keys):]
-            if can_read and not self.read():
-                assert not until, f"he left after {self.shown[-300:]}"
-                return self.process.wait()
-
-    def read(self):
-        try:
-            more = os.read(self.terminal, 65536)
-        except OSError:  # This is how Linux says that the terminal has closed.
-            return False
-        self.shown += more
-        return bool(more)
-
-    def expect_tidy(self):
-        assert self.shown.count(b"\n") == self.shown.count(b"\r\n"), f"off the margin: {self.shown[-600:]}"
-        assert termios.tcgetattr(self.terminal) == self.first_modes, "the terminal's modes have changed"
 
 
 class Session(Terminal):
@@ -77,13 +27,9 @@ class Session(Terminal):
     def printed(self):
         return self.log.read_bytes() if self.output == "file" else self.shown
 
-    def manuscripts(self):
-        pages = [work["printings"][0]["page"] for work in json.load(open(self.file))["works"]]
-        return ["".join(note["source"] for note in page["footnotes"]) for page in pages]
-
     # He published just these lines, and a log has just what he'd say to them with no terminal.
     def expect_published(self, lines):
-        published = self.manuscripts()
+        published = manuscripts(self.file)
         assert published == lines, f"{self.name}: typed {[*map(len, lines)]}, got {[*map(len, published)]}"
         self.expect_tidy()
         if self.output != "screen":
@@ -153,6 +99,13 @@ for number, pipeline in enumerate(["", "| tee suspended.log", "</dev/tty | cat"]
     shell.type('kill %1; bg; wait %1; echo "status $?"\r', until=f"status {128 + signal.SIGTERM}")
     assert shell.type("exit\r") == 0
     shell.expect_tidy()
+
+# Backspace takes back a byte that isn't UTF-8, such as Latin-1's £, and leaves the key before it.
+for pipeline in PIPELINES:
+    job = Job("latin1", pipeline)
+    job.begin()
+    job.type(b"milk\xa3\xa3\x7f\x7f\r" + "milké".encode() + b"\xa3\x7f\x7f\r/quit\r", until="ready> ")
+    job.finish(["milk", "milk"])
 
 # He leaves quietly once nobody is reading.
 terminal = Terminal()
