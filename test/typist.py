@@ -71,7 +71,22 @@ class Job(Terminal):
 
     def begin(self):
         self.type(self.command + "\r", until=END_OF_GREETING)
-        self.group = os.tcgetpgrp(self.terminal)
+        self.group, self.his_modes = os.tcgetpgrp(self.terminal), termios.tcgetattr(self.terminal)
+
+    def stop(self, kind):
+        os.killpg(self.group, kind)
+        self.type_nothing_until("ready> ")
+
+    def type_nothing_until(self, text):
+        start = len(self.shown)
+        self.type("", until=text, watched=lambda: self.shown[start:])
+
+    def resume(self):
+        self.type("fg\r", until=self.file)
+        deadline = time.monotonic() + 20
+        while termios.tcgetattr(self.terminal) != self.his_modes:
+            assert time.monotonic() < deadline, f"{self.name}: he didn't take the terminal back"
+            time.sleep(0.01)
 
     # Leaves bash, and expects that just these lines were published.
     def finish(self, lines):
