@@ -1,5 +1,5 @@
 # Helpers for the scripts that type at the built program, $PROGRAM, through a real terminal.
-import fcntl, json, os, select, subprocess, termios, time
+import fcntl, json, os, select, signal, subprocess, termios, time
 
 PROGRAM = os.environ["PROGRAM"]
 END_OF_GREETING = "as Ctrl-D does"
@@ -9,6 +9,7 @@ class Terminal:
     def __init__(self):
         self.shown = b""
         self.terminal, self.device = os.openpty()
+        self.device_name = os.ttyname(self.device)
         os.set_blocking(self.terminal, False)
 
         # The user has a setting of their own, which going back to the defaults would lose.
@@ -49,9 +50,27 @@ class Terminal:
         self.shown += more
         return bool(more)
 
+    def type_nothing_until(self, text):
+        start = len(self.shown)
+        self.type("", until=text, watched=lambda: self.shown[start:])
+
+    # Types keys that he won't show yet. Any that he left in the terminal would go to the shell.
+    def type_ahead(self, text):
+        os.write(self.terminal, text.encode())
+        device = os.open(self.device_name, os.O_RDONLY | os.O_NOCTTY)
+        wait_for("he didn't read my keys", lambda: not select.select([device], [], [], 0)[0])
+        os.close(device)
+
     def expect_tidy(self):
         assert self.shown.count(b"\n") == self.shown.count(b"\r\n"), f"off the margin: {self.shown[-600:]}"
         assert termios.tcgetattr(self.terminal) == self.first_modes, "the terminal's modes have changed"
+
+
+def wait_for(complaint, condition):
+    deadline = time.monotonic() + 30
+    while not condition():
+        assert time.monotonic() < deadline, complaint
+        time.sleep(0.01)
 
 
 def manuscripts(file):
@@ -77,16 +96,13 @@ class Job(Terminal):
         os.killpg(self.group, kind)
         self.type_nothing_until("ready> ")
 
-    def type_nothing_until(self, text):
-        start = len(self.shown)
-        self.type("", until=text, watched=lambda: self.shown[start:])
-
     def resume(self):
         self.type("fg\r", until=self.file)
-        deadline = time.monotonic() + 20
-        while termios.tcgetattr(self.terminal) != self.his_modes:
-            assert time.monotonic() < deadline, f"{self.name}: he didn't take the terminal back"
-            time.sleep(0.01)
+        wait_for("he didn't take the terminal back", lambda: termios.tcgetattr(self.terminal) == self.his_modes)
+
+    # Lets a stopped job go on in the background, until it stops again for want of the terminal.
+    def run_in_background(self):
+        self.type('bg; wait %+; echo "status $?"\r', until=f"status {128 + signal.SIGTTOU}")
 
     # Leaves bash, and expects that just these lines were published.
     def finish(self, lines):
