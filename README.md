@@ -115,7 +115,7 @@ The proofs are about calls that return, so they don't show that every line gets 
 - That a page from before he counted is printed as it was published.
 - The verse's capitals, punctuation and footnote numbers, which word each footnote is for, the title, and the list of changes after `/revise`.
 - Which themes a page has, where a period opens, that he does look for a theme or a name when he may, and that he owns up when a theory changes the words.
-- That a line typed at a terminal reaches him whole, what the other editing keys do, and that the line is still there after Ctrl-Z and `fg`, whether or not the output is the screen. Also what a log gets, the margin under `tee`, and that the terminal is left as he found it. These were tried only on Linux.
+- That a line typed at a terminal reaches him whole, what the other editing keys do, and that no key is lost to Ctrl-Z, `kill -TSTP` or `kill -STOP` and then `fg`, even while he's thinking, whether or not the output is the screen. Also what a log gets, the margin under `tee`, and that the terminal is left as he found it. These were tried only on Linux.
 - That what's printed is what he prepared, and saving and loading, through crashes, a failing disk, several sessions at once and a file from the first release.
 
 An ordinary line takes about a hundredth of a second. A nap of 100,000 characters takes about 35 seconds and 250 MB, or a little over two minutes if the dictionary is full of 20-letter adjectives, which are the slowest to search.

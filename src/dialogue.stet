@@ -4,6 +4,7 @@ import sockets { Signals }
 import tasks
 import ./draft { Draft }
 import ./tty { Tty }
+import ./typeahead { Backlog, Typeahead }
 
 // Goes on until the input ends, or `answer` returns none. The greeting is only for a terminal.
 pub fn hold<E>(greeting: [Text], answer: fn([u8]) -> List<Text>? fails E) {
@@ -12,13 +13,16 @@ pub fn hold<E>(greeting: [Text], answer: fn([u8]) -> List<Text>? fails E) {
   // A terminal silently cuts short a line that it edits itself, at 4,095 bytes on Linux. So the
   // keys are taken raw for the whole session, which also keeps those that come while he's thinking.
   var was_interrupted = false
-  tty.with_raw_keys((edit screen) => was_interrupted = by_keys(edit screen, greeting, answer))
+  with Typeahead = Backlog() {
+    tty.with_raw_keys((edit screen) => was_interrupted = by_keys(edit screen, greeting, answer))
+  }
+
   if was_interrupted { Signals.exit_with_signal(:int) }
 }
 
 fn by_lines<E>(answer: fn([u8]) -> List<Text>? fails E) {
   var input = io.stdin()
-  while input.read_line() is some(line) { print(answer(line) else return) }
+  while input.read_line() is some(line) { Stdout.write(printed(answer(line) else return)) }
 }
 
 // Returns true if it was ended by Ctrl-C.
@@ -29,9 +33,8 @@ fn by_keys<E>(edit screen: Tty, greeting: [Text], answer: fn([u8]) -> List<Text>
   if not print_and_pause(greeting) { return false }
   var line = Draft()
   loop {
-    keys = io.read_stdin_chunk() catch io.Error { reason: :canceled, .. } { return false }
-    for key in keys else return false {
-      match line.press(key) {
+    match tty.next_event() else return false {
+      :key(key) => match line.press(key) {
         :echo(shown) => screen.show(shown)
         :submit(typed) => {
           screen.show("\n")
@@ -39,11 +42,13 @@ fn by_keys<E>(edit screen: Tty, greeting: [Text], answer: fn([u8]) -> List<Text>
         }
         :leave => return false
         :interrupt => return true
-        :suspend => {
-          screen.suspend()
-          screen.show(draft.shown(line.typed))
-        }
+        :suspend => screen.suspend()
       }
+      :resumed => {
+        screen.end_row()
+        screen.show(draft.shown(line.typed))
+      }
+      :ended(failure) => fail failure else return false
     }
   }
 }
@@ -51,14 +56,14 @@ fn by_keys<E>(edit screen: Tty, greeting: [Text], answer: fn([u8]) -> List<Text>
 // Gives tee a moment to show the rows, before any keys that were typed ahead are echoed. Returns
 // false if a signal or a closed pipe has ended the session.
 fn print_and_pause(rows: [Text]) -> Bool {
-  print(rows)
+  // A print would keep him from listening while the reader is behind. But it's a print that makes
+  // lost output count, in the exit code.
+  io.write_stdout(printed(rows)) catch _ { Stdout.write(printed(rows)) }
   if Stdout.flush() is :failed(:closed) { return false }
   tasks.sleep(if Terminal.is_terminal(:output) { 0s } else { 10ms }) is :woke
 }
 
-// Prints these rows, if there are any, and a blank one.
-fn print(rows: [Text]) {
-  if rows.is_empty() { return }
-  for row in rows { Console.print(row) }
-  Console.print("")
+// Returns these rows, if there are any, and a blank one.
+fn printed(rows: [Text]) -> Text {
+  if rows.is_empty() { "" } else { rows.join("\n") + "\n\n" }
 }

@@ -1,4 +1,5 @@
 // Keeps the collection in a file, which several sessions may share.
+import cores
 import io
 import json
 import ./collection { Collection }
@@ -9,7 +10,7 @@ pub fn load(path: Path) -> Collection {
 }
 
 // Applies a change to the latest collection, and returns its announcement once that has been saved.
-pub fn change(path: Path, apply: readonly fn(edit Collection) -> List<Text>) -> List<Text> {
+pub fn change(path: Path, apply: pure fn(edit Collection) -> List<Text>) -> List<Text> {
   claim if succeeds {
     any io.update(saved_to, _, _, _) returned _ { saved_to == path }
   }
@@ -18,9 +19,14 @@ pub fn change(path: Path, apply: readonly fn(edit Collection) -> List<Text>) -> 
 
   var announcement = List<Text>()
   io.update(path, contents => {
-    var works = if contents is some(saved) { collection.decode(saved) } else { Collection() }
-    announcement = apply(edit works)
-    json.encode(works).into_bytes()
+    // He may think for minutes, and the terminal has to be looked after meanwhile.
+    (rows, changed) = cores.compute(() => {
+      var works = if contents is some(saved) { collection.decode(saved) } else { Collection() }
+      (apply(edit works), json.encode(works).into_bytes())
+    }) else fail io.error(path, :canceled)
+
+    announcement = rows
+    changed
   })
 
   announcement

@@ -5,26 +5,37 @@
 import exec { TerminalModes }
 import io
 import net
-import sockets { Signals }
+import sockets { SignalQueue, Signals }
+import tasks
 import terminal { NoTerminal }
 import unix { InputMode }
+import ./typeahead { Event, Typeahead }
 
-pub type Tty { stream: net.ConnId, raw_modes: TerminalModes, is_mid_row: Bool = false }
+pub type Tty {
+  stream: net.ConnId,
+  raw_modes: TerminalModes,
+  resumptions: read SignalQueue,
+  is_mid_row: Bool = false,
+}
 
 // Runs `f` with each key arriving as it's typed, unedited and unseen. A signal to stop cancels `f`,
 // and then ends the program. If `f` fails or is killed, the runtime restores the terminal.
 pub fn with_raw_keys<E>(f: fn(edit Tty) fails E) {
   (_, signal) = sockets.until_signal([:term, :int, :hup, :quit], 1s, () => {
-    var tty = take_keys()
-    f(edit tty)
-    as_cleanup(() => tty.end_row())
+    sockets.receive_signals([:cont], resumptions => {
+      var tty = take_keys(resumptions)
+      listener = copy tty
+      tasks.cancel_when(() => f(edit tty), () => listener.listen())
+      as_cleanup(() => tty.end_row())
+    })
+
     _ = Terminal.set_input_mode(:normal)  // This fails if the terminal has closed.
   })
 
   if signal is some(kind) { Signals.exit_with_signal(kind) }
 }
 
-fn take_keys() -> Tty {
+fn take_keys(resumptions: SignalQueue) -> Tty {
   stream = match Exec.standard_stream(:input) {
     :ok(opened) => opened
     :failed(reason) => fail reason
@@ -37,9 +48,42 @@ fn take_keys() -> Tty {
   }
 
   raw_modes.set([:opost, :onlcr], true)
-  tty = Tty { stream, raw_modes }
+  tty = Tty { stream, raw_modes, resumptions }
   tty.set_raw_modes()
   tty
+}
+
+// Runs beside the session, since a stop may come while he's thinking. The shell then gets any keys
+// that are still in the terminal, and resets its modes.
+fn Tty.listen(self) {
+  _ = tasks.all(
+    () => @read_keys() catch e { Typeahead.end(e) },
+    () => {
+      while @notice_resumption(wait: forever) {}
+    },
+  )
+}
+
+fn Tty.read_keys(self) {
+  while io.read_stdin_chunk() is some(keys) {
+    _ = @notice_resumption(wait: 0s)  // These may have been typed straight after `fg`.
+    Typeahead.add(keys)
+  }
+
+  Typeahead.end(none)
+}
+
+// Returns false if there was none.
+fn Tty.notice_resumption(self, wait: Duration) -> Bool {
+  if @resumptions.next(wait) is none { return false }
+  @take_back() catch _ {}  // This fails if the session is being killed, or the terminal has closed.
+  true
+}
+
+// Waits for a key or a resumption. Returns none if the input or the session has ended.
+pub fn next_event() -> Event? {
+  :ok(event) = typeahead.arrived.wait_for_item(() => Typeahead.next()) else return none
+  event
 }
 
 // Shows these bytes on the terminal, and never in a pipe or a file.
@@ -56,13 +100,24 @@ pub fn Tty.show(edit self, bytes: [u8]) {
 pub fn Tty.suspend(edit self) {
   @end_row()
   set_mode(:stopped)
-
-  // This tells the runtime that there's a mode to undo. With :raw, tee could be caught printing.
-  set_mode(:no_echo)
-  @set_raw_modes()
+  @take_back()
 }
 
-fn Tty.end_row(edit self) {
+// Makes the keys raw again, unless they still are. To do so, it waits to be in the foreground.
+fn Tty.take_back(self) {
+  // A session that's killed in the background fails here, where setting the raw modes would only
+  // stop it again. This also tells the runtime that there's a mode to undo. With :raw, tee could be
+  // caught printing.
+  if not @is_raw() { set_mode(:no_echo) }
+
+  _ = @resumptions.next(wait: 0s)  // This call does for all the resumptions so far.
+  if not @is_raw() { @set_raw_modes() }
+  Typeahead.resume()
+}
+
+fn Tty.is_raw(self) -> Bool { Exec.modes(@stream) == :ok(@raw_modes) }
+
+pub fn Tty.end_row(edit self) {
   if @is_mid_row { @show("\n") }
 }
 
