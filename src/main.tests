@@ -1,9 +1,10 @@
 // These tests run the real main on a simulated machine.
+import tasks
 import ./entry
 import ./mashing { mash, nth_spelling, unquote }
 import server/scenarios {
-  becomes_true, start_command, CommandResult, check_all_or_nothing, check_concurrent, main_host,
-  read_file, run_command, write_file,
+  becomes_true, start_command, CommandResult, HostProcess, check_all_or_nothing, check_concurrent,
+  main_host, read_file, run_command, write_file,
 }
 
 fn with_tool(scene: fn()) { scenarios.run(main, autostart: false, scene) }
@@ -360,6 +361,96 @@ test "the line that I was typing is still there after Ctrl-Z" with scenarios {
     process.type_text("eeps\r/quit\r")
     expect process.wait_for_exit(1s) == 0
     expect session("/original 1") == "‹the cat sleeps›\n\n"
+  })
+}
+
+const waiting = "Another session has the collection. I am waiting."
+const not_taken = "That line was not taken."
+
+fn open_session(has_piped_output: Bool) -> HostProcess {
+  process = start_command("", has_piped_output: has_piped_output, has_terminal: true)
+  expect becomes_true(1s, () => process.stdout().contains("/quit"))
+  process
+}
+
+// Keeps the collection from every session until `scene` is over.
+fn while_held(scene: fn()) {
+  tasks.cancel_when(
+    () => {
+      _ = tasks.sleep(1s)
+      scene()
+    },
+    () => io.update("collected-works.json", _ => {
+      _ = tasks.sleep(forever)
+      fail io.error("collected-works.json", :canceled)
+    }) catch _ {},
+  )
+}
+
+table Key | sends: Str {
+  letter  | "o"
+  enter   | "\r"
+  erase   | "\u{7f}"
+  kill    | "\u{15}"
+  leave   | "\u{4}"
+  suspend | "\u{1a}"
+}
+
+type Keys = List<Key> where it.size <= 8
+
+// These are all the kinds of line that have to wait for their turn.
+fn any_change() -> Str { each("milk", "/revise", "/teach name jo", "/forget miso") }
+
+test "whatever I've typed while he waits, I can get out in a second, and nothing is changed" (
+  keys: Keys,
+  is_logged: Bool,
+  is_backslash: Bool,
+) with scenarios {
+  set_time_limit(120s)
+  with_tool(() => {
+    _ = session("miso\n/teach name miso")
+    saved = read_file("collected-works.json")
+    process = open_session(is_logged)
+    while_held(() => {
+      process.type_text("{any_change()}\r")
+      expect not becomes_true(1.9s, () => process.terminal_output().contains(waiting))
+      expect becomes_true(0.5s, () => process.terminal_output().contains(waiting))
+      for key in keys { process.type_text(key.sends) }
+      process.type_text(if is_backslash { "\u{1c}" } else { "\u{3}" })
+      expect process.wait_for_exit(1s) == 130
+    })
+
+    expect process.terminal_output().lines().last_items(2) == [waiting, not_taken]
+    expect read_file("collected-works.json") == saved
+    if is_logged { expect process.stdout().ends_with("as Ctrl-D does\n\n") }
+  })
+}
+
+test "left to wait, he answers all my keys just as if he hadn't had to" (early: Keys, late: Keys)
+    with scenarios {
+  set_time_limit(120s)
+  with_tool(() => {
+    _ = session("miso\n/teach name miso")
+    saved = read_file("collected-works.json") else panic("it was saved")
+    first = "{any_change()}\r" + early.map(key => key.sends).join("")
+    rest = late.map(key => key.sends).join("") + "\r/quit\r"
+    patient = open_session(true)
+    while_held(() => {
+      patient.type_text(first)
+      expect becomes_true(3s, () => patient.terminal_output().contains(waiting))
+      patient.type_text(rest)
+      expect patient.wait_for_exit(15s) is none
+    })
+
+    expect patient.wait_for_exit(5s) == 0 and patient.stderr() == ""
+    expect patient.terminal_output().count(waiting) == 1
+    changed = read_file("collected-works.json")
+
+    write_file("collected-works.json", saved)
+    prompt = open_session(true)
+    prompt.type_text(first + rest)
+    expect prompt.wait_for_exit(5s) == 0 and not prompt.terminal_output().contains(waiting)
+    expect patient.stdout() == prompt.stdout() and read_file("collected-works.json") == changed
   })
 }
 
