@@ -23,7 +23,8 @@ None.
 - A capital counts as kept, and is printed as the verse needs. A run of kept spaces is printed as one gap.
 - The keyboard is US QWERTY. A character that isn't on it is further away than any key. A line that isn't UTF-8 is refused, and the session goes on.
 - A line's ending, and a byte-order mark at the start of piped input, aren't part of the line.
-- At a terminal a line may be of any length. Backspace, Ctrl-W and Ctrl-U take back a character, a word and the line, and what's taken back wasn't typed. If the line doesn't end in a whole UTF-8 character, Backspace takes back one byte. Ctrl-D or Ctrl-@ leaves on an empty line, and Ctrl-D does nothing elsewhere, except that one typed in mid-line before he starts is taken for Ctrl-@. Ctrl-C or Ctrl-\ ends the session and Ctrl-Z suspends it, once he has answered the lines before it. After `fg`, whether it was Ctrl-Z or a signal from outside that stopped him, typing works as before, and the line that I was typing is shown again. With no controlling terminal, Ctrl-Z ends the session. Any other key is part of the line.
+- At a terminal a line may be of any length. Backspace, Ctrl-W and Ctrl-U take back a character, a word and the line, and what's taken back wasn't typed. If the line doesn't end in a whole UTF-8 character, Backspace takes back one byte. Ctrl-D or Ctrl-@ leaves on an empty line, and Ctrl-D does nothing elsewhere, except that one typed in mid-line before he starts is taken for Ctrl-@. Ctrl-C or Ctrl-\ ends the session and Ctrl-Z suspends it, once he has answered the lines before it, unless he's waiting for another session. After `fg`, whether it was Ctrl-Z or a signal from outside that stopped him, typing works as before, and the line that I was typing is shown again. With no controlling terminal, Ctrl-Z ends the session. Any other key is part of the line.
+- At a terminal, once he has waited two seconds for another session, he says `Another session has the collection. I am waiting.` From then until his turn comes, Ctrl-C or Ctrl-\ ends the session within a second, and he says `That line was not taken.` Lines that he hasn't answered then change nothing. Ctrl-Z suspends it, and after `fg` he carries on. One of those keys that I pressed before his message acts as soon as he's said it. Other keys are kept for afterwards, in order, and are shown then. Both messages go only to the terminal. Left alone, he waits as long as it takes.
 - What I type is shown on the terminal. A pipe or a file gets the greeting and his answers, with no echoed keys, carriage returns or terminal codes. The terminal is left as he found it.
 - In a quotation, a control character, one that's invisible or looks like a space, a combining accent, or one of ‹ › ⟨ is written by its number, as in ⟨U+0009⟩. The blank Braille cell is an exception, and is quoted bare. A page that was published with one bare stays as it is. A quotation keeps all its spaces, and is never broken across rows.
 - In a footnote's heading and its argument, a run of ten or more of one character is written as that character, × and the length, with no commas. Each quotation counts for itself, and the argument is wrapped by its shortened text. A digit that comes straight after a count or a typed × is written by its number. So twelve j's and a 3 are ‹j×12⟨U+0033⟩›. `/original` counts nothing, and leaves every digit as it is.

@@ -45,7 +45,7 @@ Run `tmp/main` by itself for a session. The works are kept in collected-works.js
 
 `/revise` never goes back to the verses of an edition that has stood since the dictionary last changed, so if you keep asking, he comes to rest.
 
-A collection's file is trusted. Its pages are printed as the file has them, even if someone has put terminal codes there, so only open one from someone you trust. Several sessions may share a file, but each poem is read in the light of all those before it, so a second session may wait until he has finished with the first one's line. Once this release has saved a file, an earlier release may refuse it, and then leaves it as it is.
+A collection's file is trusted. Its pages are printed as the file has them, even if someone has put terminal codes there, so only open one from someone you trust. Several sessions may share a file, but each poem is read in the light of all those before it, so a second session may wait until he has finished with the first one's line. At a terminal he says so after two seconds. You can then press Ctrl-C to leave without that line, or Ctrl-Z to suspend him. Once this release has saved a file, an earlier release may refuse it, and then leaves it as it is.
 
 To keep a record of a session, run `tmp/main | tee log`. Lines of any length arrive whole, and the keys work as usual. The log has his answers, and what you type is only on the screen. Each row begins at the margin, unless you type ahead and `tee` is more than a hundredth of a second behind him. Your keys may then be shown in front of its row.
 
@@ -116,6 +116,7 @@ The proofs are about calls that return, so they don't show that every line gets 
 - The verse's capitals, punctuation and footnote numbers, which word each footnote is for, the title, and the list of changes after `/revise`.
 - Which themes a page has, where a period opens, that he does look for a theme or a name when he may, and that he owns up when a theory changes the words.
 - That a line typed at a terminal reaches him whole, what the other editing keys do, and that no key is lost to Ctrl-Z, `kill -TSTP` or `kill -STOP` and then `fg`, even while he's thinking, whether or not the output is the screen. Also what a log gets, the margin under `tee`, and that the terminal is left as he found it. These were tried only on Linux.
+- That you can end or suspend a session while he waits for another, and that he otherwise keeps your keys and answers them in turn.
 - That what's printed is what he prepared, and saving and loading, through crashes, a failing disk, several sessions at once and a file from the first release.
 
 An ordinary line takes about a hundredth of a second. A nap of 100,000 characters takes about 35 seconds and 250 MB, or a little over two minutes if the dictionary is full of 20-letter adjectives, which are the slowest to search.

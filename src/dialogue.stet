@@ -3,11 +3,12 @@ import io
 import sockets { Signals }
 import tasks
 import ./draft { Draft }
+import ./shelf { Taken }
 import ./tty { Tty }
 import ./typeahead { Backlog, Typeahead }
 
 // Goes on until the input ends, or `answer` returns none. The greeting is only for a terminal.
-pub fn hold<E>(greeting: [Text], answer: fn([u8]) -> List<Text>? fails E) {
+pub fn hold<E>(greeting: [Text], answer: fn([u8], Duration) -> List<Text>? fails E | Taken) {
   if not Terminal.is_terminal(:input) { return by_lines(answer) }
 
   // A terminal silently cuts short a line that it edits itself, at 4,095 bytes on Linux. So the
@@ -20,13 +21,17 @@ pub fn hold<E>(greeting: [Text], answer: fn([u8]) -> List<Text>? fails E) {
   if was_interrupted { Signals.exit_with_signal(:int) }
 }
 
-fn by_lines<E>(answer: fn([u8]) -> List<Text>? fails E) {
+fn by_lines<E>(answer: fn([u8], Duration) -> List<Text>? fails E | Taken) {
   var input = io.stdin()
-  while input.read_line() is some(line) { Stdout.write(printed(answer(line) else return)) }
+  while input.read_line() is some(line) { Stdout.write(printed(answer(line, forever) else return)) }
 }
 
 // Returns true if it was ended by Ctrl-C.
-fn by_keys<E>(edit screen: Tty, greeting: [Text], answer: fn([u8]) -> List<Text>? fails E) -> Bool {
+fn by_keys<E>(
+  edit screen: Tty,
+  greeting: [Text],
+  answer: fn([u8], Duration) -> List<Text>? fails E | Taken,
+) -> Bool {
   // One draft lasts the whole session.
   claim Draft.new.calls.size <= 1
 
@@ -38,7 +43,11 @@ fn by_keys<E>(edit screen: Tty, greeting: [Text], answer: fn([u8]) -> List<Text>
         :echo(shown) => screen.show(shown)
         :submit(typed) => {
           screen.show("\n")
-          if not print_and_pause(answer(typed) else return false) { return false }
+          rows = answer_in_turn(edit screen, wait => answer(typed, wait)) catch Interrupted {} {
+            return true
+          }
+
+          if not print_and_pause(rows else return false) { return false }
         }
         :leave => return false
         :interrupt => return true
@@ -50,6 +59,34 @@ fn by_keys<E>(edit screen: Tty, greeting: [Text], answer: fn([u8]) -> List<Text>
       }
       :ended(failure) => fail failure else return false
     }
+  }
+}
+
+const silent_wait = 2s
+const between_tries = 20ms
+
+data Interrupted {}
+
+// Tries until no other session has the collection. A key is only acted on between tries, so he
+// never has the collection himself when Ctrl-Z stops him.
+fn answer_in_turn<E>(
+  edit screen: Tty,
+  attempt: fn(Duration) -> List<Text>? fails E | Taken,
+) -> List<Text>? {
+  { return attempt(silent_wait) } catch Taken {} {}
+  screen.show("Another session has the collection. I am waiting.\n")
+  loop {
+    if tasks.sleep(between_tries) is not :woke { return none }
+    while Typeahead.next_urgent() is some(action) {
+      if action is :interrupt {
+        screen.show("That line was not taken.\n")
+        fail Interrupted {}
+      }
+
+      screen.suspend()
+    }
+
+    { return attempt(0s) } catch Taken {} {}
   }
 }
 

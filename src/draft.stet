@@ -47,12 +47,11 @@ pub fn Draft.press(edit self, key: u8) -> Action {
     }
   }
 
+  if job_control(key) is some(action) { return action }
   match key {
     '\r' | '\n' => :submit(replace(edit @typed, []))
     draft.ctrl_d | draft.early_ctrl_d if @typed.is_empty() => :leave
     draft.ctrl_d => :echo([])
-    draft.ctrl_c | draft.ctrl_backslash => :interrupt
-    draft.ctrl_z => :suspend
     draft.backspace | draft.ctrl_h => @erase_from(last_char_start(@typed))
     draft.ctrl_w => @erase_from(last_word_start(@typed))
     draft.ctrl_u => @erase_from(0)
@@ -60,6 +59,15 @@ pub fn Draft.press(edit self, key: u8) -> Action {
       @typed.push(key)
       :echo(shown([key]))
     }
+  }
+}
+
+// These keys act on the session, whatever the line holds.
+pub fn job_control(key: u8) -> Action? {
+  match key {
+    draft.ctrl_c | draft.ctrl_backslash => :interrupt
+    draft.ctrl_z => :suspend
+    else => none
   }
 }
 

@@ -29,29 +29,32 @@ claim never uses Collection.forget except [editor.forget]
 // Nothing else writes to a file, so every change is made in turn to the latest collection.
 claim never uses files except [files.read, shelf.change]
 
-// Returns the rows to print, or none if it's time to leave.
-fn answer(path: Path, typed: [u8]) -> List<Text>? {
+// Returns the rows to print, or none if it's time to leave. A change waits this long for its turn.
+fn answer(path: Path, typed: [u8], wait: Duration) -> List<Text>? {
   line = typed.utf8() else return ["That line isn't UTF-8, and even I cannot read it."]
   match request.parse(line) {
     :nothing => []
     :quit => none
     :help => [request.help]
-    :publish => shelf.change(path, (edit works) => editor.publish(edit works, line))
+    :publish => shelf.change(path, wait, (edit works) => editor.publish(edit works, line))
     :contents => editor.contents(shelf.load(path))
     :career => editor.essay(shelf.load(path))
-    :revise => shelf.change(path, editor.revise)
+    :revise => shelf.change(path, wait, editor.revise)
     :read(number, edition) => editor.read(shelf.load(path), number, edition)
     :original(number) => editor.original(shelf.load(path), number)
-    :teach(entry) => shelf.change(path, (edit works) => editor.teach(edit works, entry))
+    :teach(entry) => shelf.change(path, wait, (edit works) => editor.teach(edit works, entry))
     :words => editor.taught_words(shelf.load(path))
-    :forget(word) => shelf.change(path, (edit works) => editor.forget(edit works, word))
+    :forget(word) => shelf.change(path, wait, (edit works) => editor.forget(edit works, word))
   }
 }
 
 fn converse(path: Path) {
   // A damaged collection is reported now, before a poem can be wasted on it.
   _ = shelf.load(path)
-  dialogue.hold(["THE KITTEN'S COLLECTED WORKS", "", request.help], typed => answer(path, typed))
+  dialogue.hold(
+    ["THE KITTEN'S COLLECTED WORKS", "", request.help],
+    (typed, wait) => answer(path, typed, wait),
+  )
 }
 
 fn main() -> u8 {
@@ -60,6 +63,7 @@ fn main() -> u8 {
   converse(path) catch e {
     return match e {
       io.Error(reason) => io.report(1, "kitten: {reason}")
+      shelf.Taken(_) => io.report(1, "kitten: the collection is busy")
       system.FsError(reason) => io.report(1, "kitten: the terminal can't be set up: {reason}")
       json.Error(reason) => io.report(1, "kitten: the collection can't be read: {reason}")
       collection.MixedManuscripts(poem) =>

@@ -1,13 +1,14 @@
 // What has happened at the terminal that the session hasn't yet acted on.
 import io
 import tasks
+import ./draft
 
 pub type Event =
   | key(u8)
   | resumed  // The job was stopped, so the shell may have written over the line.
   | ended(io.Error?)
 
-pub shared port Typeahead = Backlog { add, resume, end, next }
+pub shared port Typeahead = Backlog { add, resume, end, next, next_urgent }
 
 pub const arrived = tasks.Notify.new()
 
@@ -34,4 +35,16 @@ pub fn Backlog.end(edit self, take failure: io.Error?) {
 pub fn Backlog.next(edit self) -> Event? {
   if replace(edit @was_resumed, false) { return :resumed }
   if @keys.pop_front() is some(key) { :key(key) } else { @ending }
+}
+
+// Takes out the first key that ends or suspends the session, and leaves the others in order.
+pub fn Backlog.next_urgent(edit self) -> draft.Action? {
+  for at, key in @keys {
+    if draft.job_control(key) is some(action) {
+      _ = @keys.remove(at)
+      return action
+    }
+  }
+
+  none
 }
