@@ -91,7 +91,7 @@ test "a file with an impossible entry is refused" {
   expect load_entries(entries) is none
 }
 
-test "so is one with more than 200 entries" {
+test "a file with more than 200 entries is refused" {
   entries = List.filled_by(201, at => `{"kind":"cry","word":"_"}`.replace("_", nth_spelling(at)))
   expect load_entries(entries[..200].join(",")) is not none
   expect load_entries(entries.join(",")) is none

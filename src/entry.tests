@@ -24,7 +24,7 @@ test "an entry is printed as it was given, in small letters, one space apart" {
   expect read(arguments)?.text() == arguments
 }
 
-test "anything else isn't an entry" {
+test "arguments that break the form of /teach aren't an entry" {
   arguments = each(
     "",
     "name",

@@ -29,7 +29,9 @@ test "a character from elsewhere is further than any key" {
   }
 }
 
-test "it's as far there as back" (a: Char, b: Char) { expect distance(a, b) == distance(b, a) }
+test "a distance is the same both ways" (a: Char, b: Char) {
+  expect distance(a, b) == distance(b, a)
+}
 
 // The keyboard as it's seen from above. Keys touch if they're side by side or share a corner.
 const picture = """

@@ -16,6 +16,26 @@ fn session(input: [u8]) -> Text {
   outcome.stdout
 }
 
+// Starts a session at a terminal, and waits for his greeting. A logged one prints to a pipe.
+fn open_session(is_logged: Bool = false) -> HostProcess {
+  process = start_command("", has_piped_output: is_logged, has_terminal: true)
+  expect becomes_true(1s, () => process.stdout().contains("/quit"))
+  process
+}
+
+const works_file = "collected-works.json"
+
+fn saved_works() -> Text { read_file(works_file) else panic("nothing was saved") }
+
+// A session on this file ends with a report, answers none of its input, and leaves the file alone.
+fn expect_refused(damaged: Str, input: Str) {
+  write_file(works_file, damaged)
+  outcome = run_command("", input: input)
+  expect outcome.exit_code == 1 and outcome.stdout == ""
+  expect outcome.stderr.starts_with("kitten: the collection can't be read: ")
+  expect saved_works() == damaged
+}
+
 test "a line of nonsense is published with its footnotes" with scenarios {
   with_tool(() => {
     expect session("asdfghjkl;\n").trim_end() == """
@@ -58,32 +78,26 @@ test "the works accumulate from one session to the next, in the file that's name
 test "a damaged collection is reported, and left as it is" with scenarios {
   with_tool(() => {
     damaged = each("", "my shopping list", `{"name":"another program's"}`)
-    write_file("collected-works.json", damaged)
-    outcome = run_command("", input: "milk\n")
-    expect outcome.exit_code == 1 and outcome.stdout == ""
-    expect outcome.stderr.starts_with("kitten: the collection can't be read: ")
-    expect read_file("collected-works.json") == damaged
+    expect_refused(damaged, input: "milk\n")
   })
 }
 
-test "so is one that has the right shape, but that he couldn't have written" with scenarios {
+test "a collection with a page that he couldn't have written is reported, and left as it is"
+    with scenarios {
   with_tool(() => {
     _ = session("milk\n")
-    saved = read_file("collected-works.json") else panic("it was saved")
+    saved = saved_works()
     damaged = each(
       saved.replace(`"source":"milk"`, `"source":""`),
       saved.replace(`"edition":1,"page"`, `"edition":2,"page"`),
     )
 
-    write_file("collected-works.json", damaged)
-    outcome = run_command("", input: "/revise\n")
-    expect outcome.exit_code == 1 and outcome.stdout == ""
-    expect outcome.stderr.starts_with("kitten: the collection can't be read: ")
-    expect read_file("collected-works.json") == damaged
+    expect_refused(damaged, input: "/revise\n")
   })
 }
 
-test "so is one whose editions couldn't have come out that way" with scenarios {
+test "a collection with an impossible series of editions is reported, and left as it is"
+    with scenarios {
   with_tool(() => {
     saved = two_editions.utf8_lossy()
     damaged = each(
@@ -93,11 +107,7 @@ test "so is one whose editions couldn't have come out that way" with scenarios {
       saved.replace(`"word":"gull","source":"hjkl;"`, `"word":"gull","source":"gull;"`),
     )
 
-    write_file("collected-works.json", damaged)
-    outcome = run_command("", input: "/revise\n")
-    expect outcome.exit_code == 1 and outcome.stdout == ""
-    expect outcome.stderr.starts_with("kitten: the collection can't be read: ")
-    expect read_file("collected-works.json") == damaged
+    expect_refused(damaged, input: "/revise\n")
   })
 }
 
@@ -115,13 +125,13 @@ test "whatever fails, a poem is published whole or not at all" with scenarios {
 test "a poem that can't be saved isn't shown, and the session ends" with scenarios {
   with_tool(() => {
     _ = session("asdfghjkl;\nmice\nmoths")
-    saved = read_file("collected-works.json")
+    saved = saved_works()
     main_host().edit_disk((edit disk) => disk.free_bytes = 0)
     outcome = run_command("", input: each("ham\n/works\n", "/revise\n/works\n"))
     expect outcome.exit_code == 1
       and outcome.stdout == ""
       and outcome.stderr.starts_with("kitten: ")
-    expect read_file("collected-works.json") == saved
+    expect saved_works() == saved
   })
 }
 
@@ -130,7 +140,7 @@ const two_editions: [u8] = embed "two_editions.json"
 
 test "a collection from an earlier release is printed as it was published" with scenarios {
   with_tool(() => {
-    write_file("collected-works.json", two_editions)
+    write_file(works_file, two_editions)
     expect session("/read 1 1").starts_with("No. 1. Concerning the Hill\n\n    A¹ deft² hill;³\n")
     expect session("/read 1").trim_end() == """
       No. 1. Ode to the Gull
@@ -160,9 +170,9 @@ test "a collection from an earlier release is printed as it was published" with 
 // An earlier release left this poem's zero-width space bare. Never bring the file up to date.
 const bare_quotation: [u8] = embed "bare_quotation.json"
 
-test "so is a page that quotes an invisible character" with scenarios {
+test "a page that was published with an invisible character bare stays that way" with scenarios {
   with_tool(() => {
-    write_file("collected-works.json", bare_quotation)
+    write_file(works_file, bare_quotation)
     expect session("/read 1")
       .contains(" 1. milk] ‹mi\u{200b}lk⟨U+0009⟩›\n    I reject ‹\u{200b}›, ")
   })
@@ -190,7 +200,7 @@ test "\"did be\" is corrected" with scenarios {
   })
 }
 
-test "so is \"indoor\" with no noun" with scenarios {
+test "\"indoor\" with no noun is corrected" with scenarios {
   with_tool(() => {
     expect session("the milk is indoor\n").trim_end() == """
       No. 1. Ode to Milk
@@ -213,7 +223,7 @@ test "so is \"indoor\" with no noun" with scenarios {
   })
 }
 
-test "\"did\" still takes other verbs" with scenarios {
+test "\"did\" takes a plain verb other than \"be\"" with scenarios {
   with_tool(() => {
     expect session("i did sleep\n").trim_end() == """
       No. 1. Fragment
@@ -232,7 +242,7 @@ test "\"did\" still takes other verbs" with scenarios {
   })
 }
 
-test "\"may\" still takes \"be\"" with scenarios {
+test "\"may\" takes \"be\"" with scenarios {
   with_tool(() => {
     expect session("i may be sad\n").trim_end() == """
       No. 1. Fragment
@@ -253,7 +263,7 @@ test "\"may\" still takes \"be\"" with scenarios {
   })
 }
 
-test "\"mere\" and \"indoor\" still stand before nouns" with scenarios {
+test "\"mere\" and \"indoor\" stand before nouns" with scenarios {
   with_tool(() => {
     expect session("mere cats hug an indoor dog\n").trim_end() == """
       No. 1. Ode to the Dog
@@ -284,7 +294,7 @@ const bad_english: [u8] = embed "bad_english.json"
 
 test "bad English that's been published stays, until a new edition corrects it" with scenarios {
   with_tool(() => {
-    write_file("collected-works.json", bad_english)
+    write_file(works_file, bad_english)
     first = session("/read 1\n/read 2\n/read 3\n/read 4")
     expect verses(first)
       == ["I¹ did² be³ sad.⁴", "I¹ am² mere.³", "The¹ milk² is³ indoor.⁴", "I¹ did² sleep.³"]
@@ -329,8 +339,7 @@ test "a reader can rebuild the line from the printed page alone" (seed: u64, any
 
 test "at a terminal, he introduces himself and answers each line as it comes" with scenarios {
   with_tool(() => {
-    process = start_command("", has_terminal: true)
-    expect becomes_true(1s, () => process.stdout().contains("/quit"))
+    process = open_session()
     process.type_text("milk\r")
     expect becomes_true(1s, () => process.stdout().contains("Ode to Milk"))
 
@@ -342,8 +351,7 @@ test "at a terminal, he introduces himself and answers each line as it comes" wi
 
 test "in a logged session, my keys go to the terminal and his answers to the log" with scenarios {
   with_tool(() => {
-    process = start_command("", has_piped_output: true, has_terminal: true)
-    expect becomes_true(1s, () => process.stdout().contains("/quit"))
+    process = open_session(is_logged: true)
     greeting = process.stdout()
     process.type_text("milk\r\u{4}")
     expect process.wait_for_exit(1s) == 0
@@ -354,8 +362,7 @@ test "in a logged session, my keys go to the terminal and his answers to the log
 
 test "the line that I was typing is still there after Ctrl-Z" with scenarios {
   with_tool(() => {
-    process = start_command("", has_piped_output: each(false, true), has_terminal: true)
-    expect becomes_true(1s, () => process.stdout().contains("/quit"))
+    process = open_session(is_logged: each(false, true))
     process.type_text("the cat sl\u{1a}")
     expect becomes_true(1s, () => process.terminal_output().count("the cat sl") == 2)
     process.type_text("eeps\r/quit\r")
@@ -367,12 +374,6 @@ test "the line that I was typing is still there after Ctrl-Z" with scenarios {
 const waiting = "Another session has the collection. I am waiting."
 const not_taken = "That line was not taken."
 
-fn open_session(has_piped_output: Bool) -> HostProcess {
-  process = start_command("", has_piped_output: has_piped_output, has_terminal: true)
-  expect becomes_true(1s, () => process.stdout().contains("/quit"))
-  process
-}
-
 // Keeps the collection from every session until `scene` is over.
 fn while_held(scene: fn()) {
   tasks.cancel_when(
@@ -380,9 +381,9 @@ fn while_held(scene: fn()) {
       _ = tasks.sleep(1s)
       scene()
     },
-    () => io.update("collected-works.json", _ => {
+    () => io.update(works_file, _ => {
       _ = tasks.sleep(forever)
-      fail io.error("collected-works.json", :canceled)
+      fail io.error(works_file, :canceled)
     }) catch _ {},
   )
 }
@@ -409,7 +410,7 @@ test "whatever I've typed while he waits, I can get out in a second, and nothing
   set_time_limit(120s)
   with_tool(() => {
     _ = session("miso\n/teach name miso")
-    saved = read_file("collected-works.json")
+    saved = saved_works()
     process = open_session(is_logged)
     while_held(() => {
       process.type_text("{any_change()}\r")
@@ -421,7 +422,7 @@ test "whatever I've typed while he waits, I can get out in a second, and nothing
     })
 
     expect process.terminal_output().lines().last_items(2) == [waiting, not_taken]
-    expect read_file("collected-works.json") == saved
+    expect saved_works() == saved
     if is_logged { expect process.stdout().ends_with("as Ctrl-D does\n\n") }
   })
 }
@@ -431,10 +432,10 @@ test "left to wait, he answers all my keys just as if he hadn't had to" (early: 
   set_time_limit(120s)
   with_tool(() => {
     _ = session("miso\n/teach name miso")
-    saved = read_file("collected-works.json") else panic("it was saved")
+    saved = saved_works()
     first = "{any_change()}\r" + early.map(key => key.sends).join("")
     rest = late.map(key => key.sends).join("") + "\r/quit\r"
-    patient = open_session(true)
+    patient = open_session(is_logged: true)
     while_held(() => {
       patient.type_text(first)
       expect becomes_true(3s, () => patient.terminal_output().contains(waiting))
@@ -444,13 +445,13 @@ test "left to wait, he answers all my keys just as if he hadn't had to" (early: 
 
     expect patient.wait_for_exit(5s) == 0 and patient.stderr() == ""
     expect patient.terminal_output().count(waiting) == 1
-    changed = read_file("collected-works.json")
+    changed = saved_works()
 
-    write_file("collected-works.json", saved)
-    prompt = open_session(true)
+    write_file(works_file, saved)
+    prompt = open_session(is_logged: true)
     prompt.type_text(first + rest)
     expect prompt.wait_for_exit(5s) == 0 and not prompt.terminal_output().contains(waiting)
-    expect patient.stdout() == prompt.stdout() and read_file("collected-works.json") == changed
+    expect patient.stdout() == prompt.stdout() and saved_works() == changed
   })
 }
 
@@ -852,7 +853,7 @@ test "the wrong arguments print the help, and teach him nothing" with scenarios 
       use => help.contains(use)
     )
     expect session(each("/teach name a miso", "/teach", "/words now", "/forget")) == help
-    expect read_file("collected-works.json") is none
+    expect read_file(works_file) is none
   })
 }
 
@@ -887,7 +888,7 @@ test "he says when his dictionary is full" with scenarios {
       expect works.teach(entry.parse(["cry", nth_spelling(number)]) else panic("it's an entry"))
     }
 
-    write_file("collected-works.json", json.encode(works))
+    write_file(works_file, json.encode(works))
     expect session("/teach name miso") == "Added to my dictionary: name miso\n\n"
     listed = session("/words")
     expect session("/teach noun miso") == "My dictionary is full.\n\n"
@@ -900,8 +901,7 @@ test "he says when his dictionary is full" with scenarios {
 test "a session that's open uses a word from its next line, and another collection doesn't"
     with scenarios {
   with_tool(() => {
-    process = start_command("", has_terminal: true)
-    expect becomes_true(1s, () => process.stdout().contains("/quit"))
+    process = open_session()
     _ = session("/teach name miso")
     process.type_text("miso\r")
     expect becomes_true(1s, () => process.stdout().contains("No. 1. Ode to Miso"))
@@ -934,29 +934,25 @@ test "whatever fails, a word is taught or forgotten whole or not at all" with sc
 test "a change to the dictionary that can't be saved isn't announced" with scenarios {
   with_tool(() => {
     _ = session("/teach name jo")
-    saved = read_file("collected-works.json")
+    saved = saved_works()
     main_host().edit_disk((edit disk) => disk.free_bytes = 0)
     outcome = run_command("", input: each("/teach name miso\n", "/forget jo\n"))
     expect outcome.exit_code == 1 and outcome.stdout == ""
-    expect read_file("collected-works.json") == saved
+    expect saved_works() == saved
   })
 }
 
 test "a collection with an impossible entry is reported, and left as it is" with scenarios {
   with_tool(() => {
     _ = session("/teach name miso")
-    damaged = (read_file("collected-works.json") else panic("it was saved")).replace("miso", "mi5o")
-    write_file("collected-works.json", damaged)
-    outcome = run_command("", input: "/teach name jo\n")
-    expect outcome.exit_code == 1 and outcome.stdout == ""
-    expect outcome.stderr.starts_with("kitten: the collection can't be read: ")
-    expect read_file("collected-works.json") == damaged
+    damaged = saved_works().replace("miso", "mi5o")
+    expect_refused(damaged, input: "/teach name jo\n")
   })
 }
 
 test "a collection from an earlier release can be taught, and keeps its pages" with scenarios {
   with_tool(() => {
-    write_file("collected-works.json", two_editions)
+    write_file(works_file, two_editions)
     published = session("/read 1 1\n/read 1\n/works\n/career")
     expect session("/words") == "You have taught me nothing.\n\n"
     expect session("/teach mass asdf hunt\n/words").ends_with("\n\nmass asdf hunt\n\n")
@@ -1302,7 +1298,7 @@ const spelled_out: [u8] = embed "spelled_out.json"
 
 test "a page that was published with its held keys spelled out stays that way" with scenarios {
   with_tool(() => {
-    write_file("collected-works.json", spelled_out)
+    write_file(works_file, spelled_out)
     first = session("/read 1")
     expect first.trim_end() == """
       No. 1. Elegy for Junk
@@ -1349,7 +1345,7 @@ test "a held key is counted, but /original spells it out" with scenarios {
   })
 }
 
-test "nine are spelled out, and each quotation counts for itself" with scenarios {
+test "a run of nine is spelled out, and each quotation counts for itself" with scenarios {
   with_tool(() => {
     expect session("jjjjjjjjjkl\njjjjjjjjjjkl\njjjjjjjjjjjjkl\n").trim_end() == """
       No. 1. In Praise of Junk
@@ -1459,7 +1455,7 @@ test "spaces are counted, and so is a character that's written by its number" wi
   })
 }
 
-test "a count has no commas" with scenarios {
+test "the count of a long run has no commas" with scenarios {
   with_tool(() => {
     expect session("i do{"z".repeat(1200)}e\n").trim_end() == """
       No. 1. Fragment
@@ -1489,7 +1485,7 @@ test "a line that looks like a count can be told from one, and /original has it 
 test "an earlier release's page is counted once its verse changes, in the new edition alone"
     with scenarios {
   with_tool(() => {
-    write_file("collected-works.json", spelled_out)
+    write_file(works_file, spelled_out)
     published = session("/read 1\n/read 2")
     expect session("/teach name kud\n/revise").contains("Edition 2, ")
     expect session("/read 2").contains(" 1. Kud] ‹kudp×13›\n")
@@ -1681,7 +1677,7 @@ test "he may go back to earlier verses, if the dictionary has changed since" wit
 // From edition 2 on, each revision of these would undo the one before.
 const restless = "clfrkbdumghoioek\nlawxhnqnzrqj\nnkcdbskxixobe\nvwwoqsnllyxrzp\n"
 
-test "a command that leaves the dictionary as it was doesn't unsettle him" with scenarios {
+test "/revise stays at rest after a command that leaves the dictionary as it was" with scenarios {
   set_time_limit(120s)
   with_tool(() => {
     _ = session("{restless}/teach cry zzzzzzzzzzzzzzzz\n/revise\n/revise")
@@ -1699,12 +1695,13 @@ test "an edition from before the last poem doesn't hold back a revision" with sc
   })
 }
 
-test "an earlier release's file counts from the edition that it's at" with scenarios {
+test "in an earlier release's file, /revise avoids only the editions from its present one on"
+    with scenarios {
   set_time_limit(120s)
   with_tool(() => {
     _ = session("{restless}/revise\n/revise")
-    saved = read_file("collected-works.json") else panic("it was saved")
-    write_file("collected-works.json", saved.replace(`,"revisions":2`, ""))
+    saved = saved_works()
+    write_file(works_file, saved.replace(`,"revisions":2`, ""))
     expect session("/revise").starts_with("Edition 4, ")
     expect session("/revise") == "I stand by every word of edition 4.\n\n"
   })

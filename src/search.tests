@@ -58,7 +58,11 @@ test "any characters at all get a grammatical reading that accounts for them" (
   expect_sound(line, nearest(line))
 }
 
-test "so does a kitten's line, however hard a theme pulls" (seed: u64, theme: Theme, pull: u8) {
+test "a kitten's line gets a sound reading, however hard a theme pulls" (
+  seed: u64,
+  theme: Theme,
+  pull: u8,
+) {
   line = mash(seed, 40).char_list()
   expect_sound(line, favoring(line, [theme], pull))
 }
@@ -211,31 +215,31 @@ test "no grammatical poem is cheaper than the one that's found, or as cheap in f
   expect by_table(line, 0, []) == by_trial(line, 0, [])
 }
 
-test "nor is one for these longer lines" {
+test "no poem is nearer than the one that's found, for some longer lines" {
   set_time_limit(120s)
   line = each(" i gp;  wqe fo", "o, sdfkljs. k").char_list()
   expect best_poem(line, by_trial) == found_poem(line)
 }
 
-test "nor for a kitten's line of the usual length" (seed: u64, size: LongSize) {
+test "no poem is nearer for a kitten's line of the usual length" (seed: u64, size: LongSize) {
   set_time_limit(120s)
   line = mash(seed, size).char_list()
   expect best_poem(line, by_table) == found_poem(line)
 }
 
-test "nor for words that were badly typed" (seed: u64) {
+test "no poem is nearer for words that were badly typed" (seed: u64) {
   set_time_limit(120s)
   line = garble(seed, 7).char_list()
   expect best_poem(line, by_table) == found_poem(line)
 }
 
-test "nor for a long nap, a key held inside a word, or many short words" {
+test "no poem is nearer for a long nap, a key held inside a word, or many short words" {
   set_time_limit(120s)
   line = each(mash(1, 120), "the ca{"a".repeat(70)}t sleeps", "igo".repeat(20) + "k").char_list()
   expect best_poem(line, by_table) == found_poem(line)
 }
 
-test "nor with taught words, and none is as good with more of them" (seed: u64) {
+test "no poem is nearer with taught words, and none is as good with more of them" (seed: u64) {
   set_time_limit(120s)
   taught = family_words(seed, 12)
   line = each(garble(seed, 4, taught), garble(seed, 1, taught) + garble(seed, 2)).char_list()
@@ -243,7 +247,10 @@ test "nor with taught words, and none is as good with more of them" (seed: u64) 
   expect_sound(line, nearest(line, taught))
 }
 
-test "nor for a kitten's line, with hundreds of taught words" (seed: u64, size: ShortSize) {
+test "no poem is nearer for a kitten's line, with hundreds of taught words" (
+  seed: u64,
+  size: ShortSize,
+) {
   set_time_limit(120s)
   taught = family_words(seed, 400)
   line = mash(seed, size).char_list()
