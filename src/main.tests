@@ -16,6 +16,50 @@ fn session(input: [u8]) -> Text {
   outcome.stdout
 }
 
+// A line, and his whole answer to it.
+data Turn { line: Text, answer: Text }
+
+fn turn(line: Str, answer: Str) -> Turn { Turn { line, answer } }
+
+fn input_of(turns: [Turn]) -> Text { turns.map(one => "{one.line}\n").join("") }
+
+// Types these lines in one session, and expects exactly these answers.
+fn expect_session(turns: [Turn]) {
+  expect session(input_of(turns)) == turns.map(one => "{one.answer}\n\n").join("")
+}
+
+fn teach(arguments: Str) -> Turn {
+  turn("/teach {arguments}", "Added to my dictionary: {arguments}")
+}
+
+// Types these words in small letters, and expects a whole page that keeps every character. Each
+// word heads its footnote as it's spelled here.
+fn faultless(wording: Str, heading: Str, verse: Str) -> Turn {
+  praise = [
+    "Letter-perfect. Let my critics explain that.",
+    "Here an editor can only stand aside.",
+    "Exactly as typed. I had to sit down.",
+    "So in the manuscript.",
+  ]
+
+  words = wording.words().list()
+  var page = "{heading}\n\n    {verse}\n\n"
+  for at, word in words {
+    gap = if at + 1 < words.size { " " } else { "" }
+    page.add(" {at + 1}. {word}] ‹{word.lower_ascii()}{gap}›\n    {praise[at % praise.size]}\n")
+  }
+
+  typed = wording.size.with_noun("character", "characters")
+  page.add("\n{typed}: {wording.size} kept, 0 corrected, 0 discarded. Liberties taken: 0.")
+  turn(wording.lower_ascii(), page)
+}
+
+// After the page, he announces a period, and which poem opened it.
+fn Turn.announcing(self, period: Str, opened_by: Int = 1) -> Turn {
+  news = "I now see that No. {opened_by} opened the {period} Period. Type /career for my\nargument."
+  turn(@line, "{@answer}\n\n{news}")
+}
+
 // Starts a session at a terminal, and waits for his greeting. A logged one prints to a pipe.
 fn open_session(is_logged: Bool = false) -> HostProcess {
   process = start_command("", has_piped_output: is_logged, has_terminal: true)
@@ -225,66 +269,25 @@ test "\"indoor\" with no noun is corrected" with scenarios {
 
 test "\"did\" takes a plain verb other than \"be\"" with scenarios {
   with_tool(() => {
-    expect session("i did sleep\n").trim_end() == """
-      No. 1. Fragment
-
-          I¹ did² sleep.³
-
-       1. I] ‹i ›
-          Letter-perfect. Let my critics explain that.
-       2. did] ‹did ›
-          Here an editor can only stand aside.
-       3. sleep] ‹sleep›
-          Exactly as typed. I had to sit down.
-
-      11 characters: 11 kept, 0 corrected, 0 discarded. Liberties taken: 0.
-      """
+    expect_session([faultless("I did sleep", "No. 1. Fragment", "I¹ did² sleep.³")])
   })
 }
 
 test "\"may\" takes \"be\"" with scenarios {
   with_tool(() => {
-    expect session("i may be sad\n").trim_end() == """
-      No. 1. Fragment
-
-          I¹ may² be³ sad.⁴
-
-       1. I] ‹i ›
-          Letter-perfect. Let my critics explain that.
-       2. may] ‹may ›
-          Here an editor can only stand aside.
-       3. be] ‹be ›
-          Exactly as typed. I had to sit down.
-       4. sad] ‹sad›
-          So in the manuscript.
-
-      12 characters: 12 kept, 0 corrected, 0 discarded. Liberties taken: 0.
-      """
+    expect_session([faultless("I may be sad", "No. 1. Fragment", "I¹ may² be³ sad.⁴")])
   })
 }
 
 test "\"mere\" and \"indoor\" stand before nouns" with scenarios {
   with_tool(() => {
-    expect session("mere cats hug an indoor dog\n").trim_end() == """
-      No. 1. Ode to the Dog
-
-          Mere¹ cats² hug³ an⁴ indoor⁵ dog.⁶
-
-       1. mere] ‹mere ›
-          Letter-perfect. Let my critics explain that.
-       2. cats] ‹cats ›
-          Here an editor can only stand aside.
-       3. hug] ‹hug ›
-          Exactly as typed. I had to sit down.
-       4. an] ‹an ›
-          So in the manuscript.
-       5. indoor] ‹indoor ›
-          Letter-perfect. Let my critics explain that.
-       6. dog] ‹dog›
-          Here an editor can only stand aside.
-
-      27 characters: 27 kept, 0 corrected, 0 discarded. Liberties taken: 0.
-      """
+    expect_session([
+      faultless(
+        "mere cats hug an indoor dog",
+        "No. 1. Ode to the Dog",
+        "Mere¹ cats² hug³ an⁴ indoor⁵ dog.⁶",
+      ),
+    ])
   })
 }
 
@@ -501,348 +504,214 @@ test "a poem that arrives during a revision isn't lost" with scenarios {
 
 test "he learns a name, and still has it in the next session" with scenarios {
   with_tool(() => {
-    expect session("/words\n/teach name Miso\nmiso naps on the desk\n").trim_end() == """
-      You have taught me nothing.
+    expect_session([
+      turn("/words", "You have taught me nothing."),
+      turn("/teach name Miso", "Added to my dictionary: name miso"),
+      faultless("Miso naps on the desk", "No. 1. Ode to Miso", "Miso¹ naps² on³ the⁴ desk.⁵"),
+    ])
 
-      Added to my dictionary: name miso
+    expect_session([
+      turn("/words", "name miso"),
+      turn(
+        "i love misp",
+        """
+          No. 2. Concerning Miso
 
-      No. 1. Ode to Miso
+              I¹ love² Miso.³
 
-          Miso¹ naps² on³ the⁴ desk.⁵
+           1. I] ‹i ›
+              So in the manuscript.
+           2. love] ‹love ›
+              Letter-perfect. Let my critics explain that.
+           3. Miso] ‹misp›
+              For ‹p› read o, adjacent, and hidden at the time by the tail.
 
-       1. Miso] ‹miso ›
-          Letter-perfect. Let my critics explain that.
-       2. naps] ‹naps ›
-          Here an editor can only stand aside.
-       3. on] ‹on ›
-          Exactly as typed. I had to sit down.
-       4. the] ‹the ›
-          So in the manuscript.
-       5. desk] ‹desk›
-          Letter-perfect. Let my critics explain that.
-
-      21 characters: 21 kept, 0 corrected, 0 discarded. Liberties taken: 0.
-      """
-
-    expect session("/words\ni love misp\n").trim_end() == """
-      name miso
-
-      No. 2. Concerning Miso
-
-          I¹ love² Miso.³
-
-       1. I] ‹i ›
-          So in the manuscript.
-       2. love] ‹love ›
-          Letter-perfect. Let my critics explain that.
-       3. Miso] ‹misp›
-          For ‹p› read o, adjacent, and hidden at the time by the tail.
-
-      11 characters: 10 kept, 1 corrected, 0 discarded. Liberties taken: 3.
-      """
+          11 characters: 10 kept, 1 corrected, 0 discarded. Liberties taken: 3.
+          """,
+      ),
+    ])
   })
 }
 
-test "a page changes only when /revise brings a name in or takes it out" with scenarios {
-  with_tool(() => {
-    expect session(
-      "i love mummy\n/teach name mummy\n/read 1\n/revise\n/forget Mummy\n/read 1\n/revise\n/read 1 2\n"
-    ).trim_end() == """
-      No. 1. Lines on Joy
+// These are the pages for "i love mummy", without that name and with it.
+const lines_on_joy = """
+  No. 1. Lines on Joy
 
-          I¹ love² my³ joy.⁴
+      I¹ love² my³ joy.⁴
 
-       1. I] ‹i ›
-          Here an editor can only stand aside.
-       2. love] ‹love ›
-          Exactly as typed. I had to sit down.
-       3. my] ‹mu›
-          For ‹u› read y, one key off; I was present, and saw the intention.
-       4. joy] ‹mmy›
-          For ‹m› read j, close enough to have been warmed by the same toe. For ‹m›
-          read o, two keys off, and demanded by the meter.
+   1. I] ‹i ›
+      Here an editor can only stand aside.
+   2. love] ‹love ›
+      Exactly as typed. I had to sit down.
+   3. my] ‹mu›
+      For ‹u› read y, one key off; I was present, and saw the intention.
+   4. joy] ‹mmy›
+      For ‹m› read j, close enough to have been warmed by the same toe. For ‹m›
+      read o, two keys off, and demanded by the meter.
 
-      12 characters: 9 kept, 3 corrected, 0 discarded. Liberties taken: 13.
+  12 characters: 9 kept, 3 corrected, 0 discarded. Liberties taken: 13.
+  """
 
-      Added to my dictionary: name mummy
+const ode_to_mummy = """
+  No. 1. Ode to Mummy
 
-      No. 1. Lines on Joy
+      I¹ love² Mummy.³
 
-          I¹ love² my³ joy.⁴
+   1. I] ‹i ›
+      Letter-perfect. Let my critics explain that.
+   2. love] ‹love ›
+      Here an editor can only stand aside.
+   3. Mummy] ‹mummy›
+      Exactly as typed. I had to sit down.
 
-       1. I] ‹i ›
-          Here an editor can only stand aside.
-       2. love] ‹love ›
-          Exactly as typed. I had to sit down.
-       3. my] ‹mu›
-          For ‹u› read y, one key off; I was present, and saw the intention.
-       4. joy] ‹mmy›
-          For ‹m› read j, close enough to have been warmed by the same toe. For ‹m›
-          read o, two keys off, and demanded by the meter.
+  12 characters: 12 kept, 0 corrected, 0 discarded. Liberties taken: 0.
+  """
 
-      12 characters: 9 kept, 3 corrected, 0 discarded. Liberties taken: 13.
-
-      Edition 2, purged of the errors of my predecessor, who was myself.
+fn revise_to_mummy(edition: Int) -> Turn {
+  turn(
+    "/revise",
+    """
+      Edition {edition}, purged of the errors of my predecessor, who was myself.
 
       No. 1. Ode to Mummy
           was: I¹ love² my³ joy.⁴
           now: I¹ love² Mummy.³
+      """,
+  )
+}
 
-      Struck from my dictionary: name mummy
-
-      No. 1. Ode to Mummy
-
-          I¹ love² Mummy.³
-
-       1. I] ‹i ›
-          Letter-perfect. Let my critics explain that.
-       2. love] ‹love ›
-          Here an editor can only stand aside.
-       3. Mummy] ‹mummy›
-          Exactly as typed. I had to sit down.
-
-      12 characters: 12 kept, 0 corrected, 0 discarded. Liberties taken: 0.
-
-      Edition 3, purged of the errors of my predecessor, who was myself.
+fn revise_to_joy(edition: Int) -> Turn {
+  turn(
+    "/revise",
+    """
+      Edition {edition}, purged of the errors of my predecessor, who was myself.
 
       No. 1. Lines on Joy
           was: I¹ love² Mummy.³
           now: I¹ love² my³ joy.⁴
+      """,
+  )
+}
 
-      No. 1. Ode to Mummy
-
-          I¹ love² Mummy.³
-
-       1. I] ‹i ›
-          Letter-perfect. Let my critics explain that.
-       2. love] ‹love ›
-          Here an editor can only stand aside.
-       3. Mummy] ‹mummy›
-          Exactly as typed. I had to sit down.
-
-      12 characters: 12 kept, 0 corrected, 0 discarded. Liberties taken: 0.
-      """
+test "a page changes only when /revise brings a name in or takes it out" with scenarios {
+  with_tool(() => {
+    expect_session([
+      turn("i love mummy", lines_on_joy),
+      teach("name mummy"),
+      turn("/read 1", lines_on_joy),
+      revise_to_mummy(edition: 2),
+      turn("/forget Mummy", "Struck from my dictionary: name mummy"),
+      turn("/read 1", ode_to_mummy),
+      revise_to_joy(edition: 3),
+      turn("/read 1 2", ode_to_mummy),
+    ])
   })
 }
 
 test "a taught word has its article and its form in -s" with scenarios {
   with_tool(() => {
-    expect session(
-      "/teach noun a unicorn\n/teach  noun Goose/Geese\n/teach verb zoom\na unicorn zooms\ngeese zoom\n"
-    ).trim_end() == """
-      Added to my dictionary: noun a unicorn
-
-      Added to my dictionary: noun goose/geese
-
-      Added to my dictionary: verb zoom
-
-      No. 1. Ode to the Unicorn
-
-          A¹ unicorn² zooms.³
-
-       1. a] ‹a ›
-          Letter-perfect. Let my critics explain that.
-       2. unicorn] ‹unicorn ›
-          Here an editor can only stand aside.
-       3. zooms] ‹zooms›
-          Exactly as typed. I had to sit down.
-
-      15 characters: 15 kept, 0 corrected, 0 discarded. Liberties taken: 0.
-
-      No. 2. Ode to Geese
-
-          Geese¹ zoom.²
-
-       1. geese] ‹geese ›
-          Letter-perfect. Let my critics explain that.
-       2. zoom] ‹zoom›
-          Here an editor can only stand aside.
-
-      10 characters: 10 kept, 0 corrected, 0 discarded. Liberties taken: 0.
-      """
+    expect_session([
+      teach("noun a unicorn"),
+      turn("/teach  noun Goose/Geese", "Added to my dictionary: noun goose/geese"),
+      teach("verb zoom"),
+      faultless("a unicorn zooms", "No. 1. Ode to the Unicorn", "A¹ unicorn² zooms.³"),
+      faultless("geese zoom", "No. 2. Ode to Geese", "Geese¹ zoom.²"),
+    ])
   })
 }
 
 test "he keeps his own use of a word that's taught and forgotten" with scenarios {
   with_tool(() => {
-    expect session("/teach name joy\ni love joy\n/forget joy\n/forget joy\ni love joy\n").trim_end()
-      == """
-        Added to my dictionary: name joy
-
-        No. 1. Ode to Joy
-
-            I¹ love² Joy.³
-
-         1. I] ‹i ›
-            Letter-perfect. Let my critics explain that.
-         2. love] ‹love ›
-            Here an editor can only stand aside.
-         3. Joy] ‹joy›
-            Exactly as typed. I had to sit down.
-
-        10 characters: 10 kept, 0 corrected, 0 discarded. Liberties taken: 0.
-
-        Struck from my dictionary: name joy
-
-        You never taught me that word.
-
-        No. 2. Ode to Joy
-
-            I¹ love² joy.³
-
-         1. I] ‹i ›
-            Letter-perfect. Let my critics explain that.
-         2. love] ‹love ›
-            Here an editor can only stand aside.
-         3. joy] ‹joy›
-            Exactly as typed. I had to sit down.
-
-        10 characters: 10 kept, 0 corrected, 0 discarded. Liberties taken: 0.
-        """
+    expect_session([
+      teach("name joy"),
+      faultless("I love Joy", "No. 1. Ode to Joy", "I¹ love² Joy.³"),
+      turn("/forget joy", "Struck from my dictionary: name joy"),
+      turn("/forget joy", "You never taught me that word."),
+      faultless("I love joy", "No. 2. Ode to Joy", "I¹ love² joy.³"),
+    ])
   })
 }
 
 test "a taught word's theme counts toward the career, even once it's forgotten" with scenarios {
   with_tool(() => {
-    expect session(
-      "/teach mass catnip love\ncatnip\ni need catnip\ni sit\n/forget catnip\n/career\n"
-    ).trim_end() == """
-      Added to my dictionary: mass catnip love
+    expect_session([
+      teach("mass catnip love"),
+      faultless("catnip", "No. 1. Ode to Catnip", "Catnip.¹"),
+      faultless("I need catnip", "No. 2. Ode to Catnip", "I¹ need² catnip.³"),
+      faultless("I sit", "No. 3. Fragment", "I¹ sit.²").announcing("Classical Romantic"),
+      turn("/forget catnip", "Struck from my dictionary: mass catnip love"),
+      turn(
+        "/career",
+        """
+          The Poet's Career
 
-      No. 1. Ode to Catnip
+          The poet's great subject is love, found in 2 of the 3 poems ("catnip"). The
+          poet denies it, and has left the room.
 
-          Catnip.¹
-
-       1. catnip] ‹catnip›
-          Letter-perfect. Let my critics explain that.
-
-      6 characters: 6 kept, 0 corrected, 0 discarded. Liberties taken: 0.
-
-      No. 2. Ode to Catnip
-
-          I¹ need² catnip.³
-
-       1. I] ‹i ›
-          Letter-perfect. Let my critics explain that.
-       2. need] ‹need ›
-          Here an editor can only stand aside.
-       3. catnip] ‹catnip›
-          Exactly as typed. I had to sit down.
-
-      13 characters: 13 kept, 0 corrected, 0 discarded. Liberties taken: 0.
-
-      No. 3. Fragment
-
-          I¹ sit.²
-
-       1. I] ‹i ›
-          Letter-perfect. Let my critics explain that.
-       2. sit] ‹sit›
-          Here an editor can only stand aside.
-
-      5 characters: 5 kept, 0 corrected, 0 discarded. Liberties taken: 0.
-
-      I now see that No. 1 opened the Classical Romantic Period. Type /career for my
-      argument.
-
-      Struck from my dictionary: mass catnip love
-
-      The Poet's Career
-
-      The poet's great subject is love, found in 2 of the 3 poems ("catnip"). The
-      poet denies it, and has left the room.
-
-      Nos. 1 to 3: the Classical Romantic Period ("catnip"). The spelling is so good
-      that some have suspected a human.
-      """
+          Nos. 1 to 3: the Classical Romantic Period ("catnip"). The spelling is so good
+          that some have suspected a human.
+          """,
+      ),
+    ])
   })
 }
 
 test "once he has a theory, he looks for names too" with scenarios {
   with_tool(() => {
-    expect session("/teach name miso\ni sleep\ni nap\ni sit\nkudp\n").trim_end() == """
-      Added to my dictionary: name miso
+    expect_session([
+      teach("name miso"),
+      faultless("I sleep", "No. 1. Fragment", "I¹ sleep.²"),
+      faultless("I nap", "No. 2. Fragment", "I¹ nap.²"),
+      faultless("I sit", "No. 3. Fragment", "I¹ sit.²").announcing("Classical Slumber"),
+      turn(
+        "kudp",
+        """
+          No. 4. Ode to Miso
 
-      No. 1. Fragment
+              Miso.¹
 
-          I¹ sleep.²
+           1. Miso] ‹kudp›
+              For ‹k› read m, the next key, which had a crumb on it. For ‹u› read i, one
+              key off; I was present, and saw the intention. For ‹d› read s, close
+              enough to have been warmed by the same toe. For ‹p› read o, a neighbor,
+              and so much more beautiful.
 
-       1. I] ‹i ›
-          Letter-perfect. Let my critics explain that.
-       2. sleep] ‹sleep›
-          Here an editor can only stand aside.
+          Professor Dachshund, who merely counts keys, reads "mud". He forgets the
+          poet's preoccupation with Miso. I take 1 more liberty than he does.
 
-      7 characters: 7 kept, 0 corrected, 0 discarded. Liberties taken: 0.
-
-      No. 2. Fragment
-
-          I¹ nap.²
-
-       1. I] ‹i ›
-          Letter-perfect. Let my critics explain that.
-       2. nap] ‹nap›
-          Here an editor can only stand aside.
-
-      5 characters: 5 kept, 0 corrected, 0 discarded. Liberties taken: 0.
-
-      No. 3. Fragment
-
-          I¹ sit.²
-
-       1. I] ‹i ›
-          Letter-perfect. Let my critics explain that.
-       2. sit] ‹sit›
-          Here an editor can only stand aside.
-
-      5 characters: 5 kept, 0 corrected, 0 discarded. Liberties taken: 0.
-
-      I now see that No. 1 opened the Classical Slumber Period. Type /career for my
-      argument.
-
-      No. 4. Ode to Miso
-
-          Miso.¹
-
-       1. Miso] ‹kudp›
-          For ‹k› read m, the next key, which had a crumb on it. For ‹u› read i, one
-          key off; I was present, and saw the intention. For ‹d› read s, close
-          enough to have been warmed by the same toe. For ‹p› read o, a neighbor,
-          and so much more beautiful.
-
-      Professor Dachshund, who merely counts keys, reads "mud". He forgets the
-      poet's preoccupation with Miso. I take 1 more liberty than he does.
-
-      4 characters: 0 kept, 4 corrected, 0 discarded. Liberties taken: 12.
-      """
+          4 characters: 0 kept, 4 corrected, 0 discarded. Liberties taken: 12.
+          """,
+      ),
+    ])
   })
 }
 
 test "an entry is replaced in its place, and a word is forgotten in every kind" with scenarios {
   with_tool(() => {
-    expect session(
-      "/teach verb zoom\n/teach cry mrrp\n/teach noun zoom\n/teach verb zoom hunt\n/words\n/forget zoom\n/forget cat\n/words\n/works\n"
-    ).trim_end() == """
-      Added to my dictionary: verb zoom
-
-      Added to my dictionary: cry mrrp
-
-      Added to my dictionary: noun zoom
-
-      Added to my dictionary: verb zoom hunt
-
-      verb zoom hunt
-      cry mrrp
-      noun zoom
-
-      Struck from my dictionary: verb zoom hunt
-      Struck from my dictionary: noun zoom
-
-      You never taught me that word.
-
-      cry mrrp
-
-      Nothing has been published. The world waits.
-      """
+    expect_session([
+      teach("verb zoom"),
+      teach("cry mrrp"),
+      teach("noun zoom"),
+      teach("verb zoom hunt"),
+      turn(
+        "/words",
+        """
+          verb zoom hunt
+          cry mrrp
+          noun zoom
+          """,
+      ),
+      turn(
+        "/forget zoom",
+        """
+          Struck from my dictionary: verb zoom hunt
+          Struck from my dictionary: noun zoom
+          """,
+      ),
+      turn("/forget cat", "You never taught me that word."),
+      turn("/words", "cry mrrp"),
+      turn("/works", "Nothing has been published. The world waits."),
+    ])
   })
 }
 
@@ -962,334 +831,150 @@ test "a collection from an earlier release can be taught, and keeps its pages" w
 
 test "a word that I teach with no theme still counts toward his" with scenarios {
   with_tool(() => {
-    expect session("/teach mass tuna\ntuna\ni need tuna\ni sit\n/words\n/career\n").trim_end()
-      == """
-        Added to my dictionary: mass tuna
-
-        No. 1. Ode to Tuna
-
-            Tuna.¹
-
-         1. tuna] ‹tuna›
-            Letter-perfect. Let my critics explain that.
-
-        4 characters: 4 kept, 0 corrected, 0 discarded. Liberties taken: 0.
-
-        No. 2. Ode to Tuna
-
-            I¹ need² tuna.³
-
-         1. I] ‹i ›
-            Letter-perfect. Let my critics explain that.
-         2. need] ‹need ›
-            Here an editor can only stand aside.
-         3. tuna] ‹tuna›
-            Exactly as typed. I had to sit down.
-
-        11 characters: 11 kept, 0 corrected, 0 discarded. Liberties taken: 0.
-
-        No. 3. Fragment
-
-            I¹ sit.²
-
-         1. I] ‹i ›
-            Letter-perfect. Let my critics explain that.
-         2. sit] ‹sit›
-            Here an editor can only stand aside.
-
-        5 characters: 5 kept, 0 corrected, 0 discarded. Liberties taken: 0.
-
-        I now see that No. 1 opened the Classical Hunger Period. Type /career for my
-        argument.
-
-        mass tuna
-
-        The Poet's Career
-
-        The poet's great subject is hunger, found in 2 of the 3 poems ("tuna"). Only
-        one who has seen the bottom of the bowl could write so.
-
-        Nos. 1 to 3: the Classical Hunger Period ("tuna"). The spelling is so good
-        that some have suspected a human.
+    expect_session([
+      teach("mass tuna"),
+      faultless("tuna", "No. 1. Ode to Tuna", "Tuna.¹"),
+      faultless("I need tuna", "No. 2. Ode to Tuna", "I¹ need² tuna.³"),
+      faultless("I sit", "No. 3. Fragment", "I¹ sit.²").announcing("Classical Hunger"),
+      turn("/words", "mass tuna"),
+      turn(
+        "/career",
         """
+          The Poet's Career
+
+          The poet's great subject is hunger, found in 2 of the 3 poems ("tuna"). Only
+          one who has seen the bottom of the bowl could write so.
+
+          Nos. 1 to 3: the Classical Hunger Period ("tuna"). The spelling is so good
+          that some have suspected a human.
+          """,
+      ),
+    ])
   })
 }
 
 test "a theme that I give counts in place of his" with scenarios {
   with_tool(() => {
-    expect session("/teach mass tuna love\ntuna\ni need tuna\ni sit\n").trim_end() == """
-      Added to my dictionary: mass tuna love
+    expect_session([
+      teach("mass tuna love"),
+      faultless("tuna", "No. 1. Ode to Tuna", "Tuna.¹"),
+      faultless("I need tuna", "No. 2. Ode to Tuna", "I¹ need² tuna.³"),
+      faultless("I sit", "No. 3. Fragment", "I¹ sit.²").announcing("Classical Romantic"),
+    ])
+  })
+}
 
-      No. 1. Ode to Tuna
+// After these three poems, he's looking for hunger.
+const hunger_period: List<Turn> = [
+  faultless("milk", "No. 1. Ode to Milk", "Milk.¹"),
+  faultless("ham", "No. 2. Ode to Ham", "Ham.¹"),
+  faultless("jam", "No. 3. Ode to Jam", "Jam.¹").announcing("Classical Hunger"),
+]
+
+// The nearest reading of this line is "fun sags", which he leaves only for the theme of "tuna".
+fn bent_to_tuna(number: Int, toward: Str) -> Turn {
+  turn(
+    "tunsxvz",
+    """
+      No. {number}. Lines on Tuna
 
           Tuna.¹
 
-       1. tuna] ‹tuna›
-          Letter-perfect. Let my critics explain that.
+       1. tuna] ‹tunsxvz›
+          I omit ‹sx›, which came down with a neighboring key; genius has broad
+          feet. I reject ‹v›, which the poet would surely have cut in proof. For ‹z›
+          read a, next door. Keats needed more help than this.
 
-      4 characters: 4 kept, 0 corrected, 0 discarded. Liberties taken: 0.
+      Professor Dachshund, who merely counts keys, reads "fun sags". He forgets the
+      poet's preoccupation with {toward}. I take 3 more liberties than he does.
 
-      No. 2. Ode to Tuna
-
-          I¹ need² tuna.³
-
-       1. I] ‹i ›
-          Letter-perfect. Let my critics explain that.
-       2. need] ‹need ›
-          Here an editor can only stand aside.
-       3. tuna] ‹tuna›
-          Exactly as typed. I had to sit down.
-
-      11 characters: 11 kept, 0 corrected, 0 discarded. Liberties taken: 0.
-
-      No. 3. Fragment
-
-          I¹ sit.²
-
-       1. I] ‹i ›
-          Letter-perfect. Let my critics explain that.
-       2. sit] ‹sit›
-          Here an editor can only stand aside.
-
-      5 characters: 5 kept, 0 corrected, 0 discarded. Liberties taken: 0.
-
-      I now see that No. 1 opened the Classical Romantic Period. Type /career for my
-      argument.
-      """
-  })
+      7 characters: 3 kept, 1 corrected, 3 discarded. Liberties taken: 19.
+      """,
+  )
 }
 
 test "my theme wins even while he's looking for his" with scenarios {
   with_tool(() => {
-    expect session("milk\nham\njam\n/teach mass tuna love\ntuna\ni need tuna\ntunsxvz\n/career\n")
-        .trim_end()
-      == """
-        No. 1. Ode to Milk
+    expect_session(
+      hunger_period + [
+        teach("mass tuna love"),
+        faultless("tuna", "No. 4. Ode to Tuna", "Tuna.¹"),
+        faultless("I need tuna", "No. 5. Ode to Tuna", "I¹ need² tuna.³"),
+        bent_to_tuna(6, toward: "love"),
+        turn(
+          "/career",
+          """
+            The Poet's Career
 
-            Milk.¹
+            The poet's great subject is hunger, found in 3 of the 6 poems ("milk", "ham",
+            "jam"). Only one who has seen the bottom of the bowl could write so.
 
-         1. milk] ‹milk›
-            Letter-perfect. Let my critics explain that.
+            Beneath that lies love, found in 3 of the 6 poems ("tuna"). The poet denies
+            it, and has left the room.
 
-        4 characters: 4 kept, 0 corrected, 0 discarded. Liberties taken: 0.
-
-        No. 2. Ode to Ham
-
-            Ham.¹
-
-         1. ham] ‹ham›
-            Letter-perfect. Let my critics explain that.
-
-        3 characters: 3 kept, 0 corrected, 0 discarded. Liberties taken: 0.
-
-        No. 3. Ode to Jam
-
-            Jam.¹
-
-         1. jam] ‹jam›
-            Letter-perfect. Let my critics explain that.
-
-        3 characters: 3 kept, 0 corrected, 0 discarded. Liberties taken: 0.
-
-        I now see that No. 1 opened the Classical Hunger Period. Type /career for my
-        argument.
-
-        Added to my dictionary: mass tuna love
-
-        No. 4. Ode to Tuna
-
-            Tuna.¹
-
-         1. tuna] ‹tuna›
-            Letter-perfect. Let my critics explain that.
-
-        4 characters: 4 kept, 0 corrected, 0 discarded. Liberties taken: 0.
-
-        No. 5. Ode to Tuna
-
-            I¹ need² tuna.³
-
-         1. I] ‹i ›
-            Letter-perfect. Let my critics explain that.
-         2. need] ‹need ›
-            Here an editor can only stand aside.
-         3. tuna] ‹tuna›
-            Exactly as typed. I had to sit down.
-
-        11 characters: 11 kept, 0 corrected, 0 discarded. Liberties taken: 0.
-
-        No. 6. Lines on Tuna
-
-            Tuna.¹
-
-         1. tuna] ‹tunsxvz›
-            I omit ‹sx›, which came down with a neighboring key; genius has broad
-            feet. I reject ‹v›, which the poet would surely have cut in proof. For ‹z›
-            read a, next door. Keats needed more help than this.
-
-        Professor Dachshund, who merely counts keys, reads "fun sags". He forgets the
-        poet's preoccupation with love. I take 3 more liberties than he does.
-
-        7 characters: 3 kept, 1 corrected, 3 discarded. Liberties taken: 19.
-
-        The Poet's Career
-
-        The poet's great subject is hunger, found in 3 of the 6 poems ("milk", "ham",
-        "jam"). Only one who has seen the bottom of the bowl could write so.
-
-        Beneath that lies love, found in 3 of the 6 poems ("tuna"). The poet denies
-        it, and has left the room.
-
-        Nos. 1 to 6: the Classical Hunger Period ("milk", "ham", "jam"). The spelling
-        is so good that some have suspected a human.
-        """
+            Nos. 1 to 6: the Classical Hunger Period ("milk", "ham", "jam"). The spelling
+            is so good that some have suspected a human.
+            """,
+        ),
+      ]
+    )
   })
 }
 
 test "he doesn't bend toward a word that I've taken from his theme, until I forget it"
     with scenarios {
   with_tool(() => {
-    expect session("milk\nham\njam\n/teach mass tuna love\ntunsxvz\n/forget tuna\ntunsxvz\n")
-        .trim_end()
-      == """
-        No. 1. Ode to Milk
+    expect_session(
+      hunger_period + [
+        teach("mass tuna love"),
+        turn(
+          "tunsxvz",
+          """
+            No. 4. In Praise of Fun
 
-            Milk.¹
+                Fun¹ sags.²
 
-         1. milk] ‹milk›
-            Letter-perfect. Let my critics explain that.
+             1. fun] ‹tun›
+                For ‹t› read f, the very next key.
+             2. sags] ‹sxvz›
+                For ‹x› read a, two keys off, and demanded by the meter. For ‹v› read g,
+                its neighbor, at which the poet was plainly aiming. For ‹z› read s, one
+                key away; the desk is known to slope.
 
-        4 characters: 4 kept, 0 corrected, 0 discarded. Liberties taken: 0.
-
-        No. 2. Ode to Ham
-
-            Ham.¹
-
-         1. ham] ‹ham›
-            Letter-perfect. Let my critics explain that.
-
-        3 characters: 3 kept, 0 corrected, 0 discarded. Liberties taken: 0.
-
-        No. 3. Ode to Jam
-
-            Jam.¹
-
-         1. jam] ‹jam›
-            Letter-perfect. Let my critics explain that.
-
-        3 characters: 3 kept, 0 corrected, 0 discarded. Liberties taken: 0.
-
-        I now see that No. 1 opened the Classical Hunger Period. Type /career for my
-        argument.
-
-        Added to my dictionary: mass tuna love
-
-        No. 4. In Praise of Fun
-
-            Fun¹ sags.²
-
-         1. fun] ‹tun›
-            For ‹t› read f, the very next key.
-         2. sags] ‹sxvz›
-            For ‹x› read a, two keys off, and demanded by the meter. For ‹v› read g,
-            its neighbor, at which the poet was plainly aiming. For ‹z› read s, one
-            key away; the desk is known to slope.
-
-        7 characters: 3 kept, 4 corrected, 0 discarded. Liberties taken: 16.
-
-        Struck from my dictionary: mass tuna love
-
-        No. 5. Lines on Tuna
-
-            Tuna.¹
-
-         1. tuna] ‹tunsxvz›
-            I omit ‹sx›, which came down with a neighboring key; genius has broad
-            feet. I reject ‹v›, which the poet would surely have cut in proof. For ‹z›
-            read a, next door. Keats needed more help than this.
-
-        Professor Dachshund, who merely counts keys, reads "fun sags". He forgets the
-        poet's preoccupation with hunger. I take 3 more liberties than he does.
-
-        7 characters: 3 kept, 1 corrected, 3 discarded. Liberties taken: 19.
-        """
+            7 characters: 3 kept, 4 corrected, 0 discarded. Liberties taken: 16.
+            """,
+        ),
+        turn("/forget tuna", "Struck from my dictionary: mass tuna love"),
+        bent_to_tuna(5, toward: "hunger"),
+      ]
+    )
   })
 }
 
 test "my theme is for the form in -s too" with scenarios {
   with_tool(() => {
-    expect session("milk\nham\njam\n/teach noun egg love\ntwo eggs\ni see an egg\n/career\n")
-        .trim_end()
-      == """
-        No. 1. Ode to Milk
+    expect_session(
+      hunger_period + [
+        teach("noun egg love"),
+        faultless("two eggs", "No. 4. Ode to Eggs", "Two¹ eggs.²"),
+        faultless("I see an egg", "No. 5. Ode to the Egg", "I¹ see² an³ egg.⁴"),
+        turn(
+          "/career",
+          """
+            The Poet's Career
 
-            Milk.¹
+            The poet's great subject is hunger, found in 3 of the 5 poems ("milk", "ham",
+            "jam"). Only one who has seen the bottom of the bowl could write so.
 
-         1. milk] ‹milk›
-            Letter-perfect. Let my critics explain that.
+            Beneath that lies love, found in 2 of the 5 poems ("eggs", "egg"). The poet
+            denies it, and has left the room.
 
-        4 characters: 4 kept, 0 corrected, 0 discarded. Liberties taken: 0.
-
-        No. 2. Ode to Ham
-
-            Ham.¹
-
-         1. ham] ‹ham›
-            Letter-perfect. Let my critics explain that.
-
-        3 characters: 3 kept, 0 corrected, 0 discarded. Liberties taken: 0.
-
-        No. 3. Ode to Jam
-
-            Jam.¹
-
-         1. jam] ‹jam›
-            Letter-perfect. Let my critics explain that.
-
-        3 characters: 3 kept, 0 corrected, 0 discarded. Liberties taken: 0.
-
-        I now see that No. 1 opened the Classical Hunger Period. Type /career for my
-        argument.
-
-        Added to my dictionary: noun egg love
-
-        No. 4. Ode to Eggs
-
-            Two¹ eggs.²
-
-         1. two] ‹two ›
-            Letter-perfect. Let my critics explain that.
-         2. eggs] ‹eggs›
-            Here an editor can only stand aside.
-
-        8 characters: 8 kept, 0 corrected, 0 discarded. Liberties taken: 0.
-
-        No. 5. Ode to the Egg
-
-            I¹ see² an³ egg.⁴
-
-         1. I] ‹i ›
-            Letter-perfect. Let my critics explain that.
-         2. see] ‹see ›
-            Here an editor can only stand aside.
-         3. an] ‹an ›
-            Exactly as typed. I had to sit down.
-         4. egg] ‹egg›
-            So in the manuscript.
-
-        12 characters: 12 kept, 0 corrected, 0 discarded. Liberties taken: 0.
-
-        The Poet's Career
-
-        The poet's great subject is hunger, found in 3 of the 5 poems ("milk", "ham",
-        "jam"). Only one who has seen the bottom of the bowl could write so.
-
-        Beneath that lies love, found in 2 of the 5 poems ("eggs", "egg"). The poet
-        denies it, and has left the room.
-
-        Nos. 1 to 5: the Classical Hunger Period ("milk", "ham", "jam"). The spelling
-        is so good that some have suspected a human.
-        """
+            Nos. 1 to 5: the Classical Hunger Period ("milk", "ham", "jam"). The spelling
+            is so good that some have suspected a human.
+            """,
+        ),
+      ]
+    )
   })
 }
 
@@ -1504,9 +1189,105 @@ test "/revise leaves a page whose verse is the same, whatever its themes would n
 
 test "/revise comes to rest, in later sessions too, until the dictionary changes" with scenarios {
   with_tool(() => {
-    expect session(
-      "clfrkbdumghoioek\nlawxhnqnzrqj\nnkcdbskxixobe\nvwwoqsnllyxrzp\n/revise\n/revise\n/revise\n/revise\n"
-    ).trim_end() == """
+    expect_session(
+      restless_poems + [
+        turn(
+          "/revise",
+          """
+            Edition 2, purged of the errors of my predecessor, who was myself.
+
+            No. 2. Ode to the Rat
+                was: Laws¹ nab² a³ rag.⁴
+                now: Laws¹ nab² a³ rat.⁴
+
+            No. 3. Against Mice
+                was: No¹ dry² sock³ sobs.⁴
+                now: Mice¹ hid.² / I³ dine.⁴
+            """,
+        ),
+        turn(
+          "/revise",
+          """
+            Edition 3, purged of the errors of my predecessor, who was myself.
+
+            No. 1. Ode to Pork
+                was: Cod¹ rubs² high³ pork.⁴
+                now: Cod¹ runs² into³ pork.⁴
+            """,
+        ),
+        turn("/revise", "I stand by every word of edition 3."),
+        turn("/revise", "I stand by every word of edition 3."),
+      ]
+    )
+
+    expect_session([
+      turn("/revise", "I stand by every word of edition 3."),
+      teach("cry zzzzzzzzzzzzzzzz"),
+      turn(
+        "/revise",
+        """
+          Edition 4, purged of the errors of my predecessor, who was myself.
+
+          No. 1. Ode to Pork
+              was: Cod¹ runs² into³ pork.⁴
+              now: Cod¹ rubs² high³ pork.⁴
+          """,
+      ),
+      turn("/revise", "I stand by every word of edition 4."),
+    ])
+  })
+}
+
+test "he may go back to earlier verses, if the dictionary has changed since" with scenarios {
+  with_tool(() => {
+    expect_session([
+      turn("i love mummy", lines_on_joy),
+      teach("name mummy"),
+      revise_to_mummy(edition: 2),
+      turn("/forget mummy", "Struck from my dictionary: name mummy"),
+      revise_to_joy(edition: 3),
+      teach("name mummy"),
+      revise_to_mummy(edition: 4),
+      turn("/revise", "I stand by every word of edition 4."),
+    ])
+  })
+}
+
+test "/revise stays at rest after a command that leaves the dictionary as it was" with scenarios {
+  set_time_limit(120s)
+  with_tool(() => {
+    _ = session("{input_of(restless_poems)}/teach cry zzzzzzzzzzzzzzzz\n/revise\n/revise")
+    expect session("/teach cry zzzzzzzzzzzzzzzz\n/forget zz\n/revise")
+      .ends_with("\n\nI stand by every word of edition 3.\n\n")
+  })
+}
+
+test "an edition from before the last poem doesn't hold back a revision" with scenarios {
+  set_time_limit(120s)
+  with_tool(() => {
+    _ = session("{input_of(restless_poems)}/revise\n/revise\no")
+    expect session("/revise").starts_with("Edition 4, ")
+    expect session("/revise") == "I stand by every word of edition 4.\n\n"
+  })
+}
+
+test "in an earlier release's file, /revise avoids only the editions from its present one on"
+    with scenarios {
+  set_time_limit(120s)
+  with_tool(() => {
+    _ = session("{input_of(restless_poems)}/revise\n/revise")
+    saved = saved_works()
+    write_file(works_file, saved.replace(`,"revisions":2`, ""))
+    expect session("/revise").starts_with("Edition 4, ")
+    expect session("/revise") == "I stand by every word of edition 4.\n\n"
+  })
+}
+
+// From edition 2 on, each revision of these would undo the one before.
+const restless_poems: List<Turn> = [
+  turn(
+    "clfrkbdumghoioek",
+    """
       No. 1. Ode to Pork
 
           Cod¹ rubs² high³ pork.⁴
@@ -1526,7 +1307,11 @@ test "/revise comes to rest, in later sessions too, until the dictionary changes
           writers with four feet.
 
       16 characters: 7 kept, 8 corrected, 1 discarded. Liberties taken: 36.
-
+      """,
+  ),
+  turn(
+    "lawxhnqnzrqj",
+    """
       No. 2. Elegy for the Rag
 
           Laws¹ nab² a³ rag.⁴
@@ -1544,7 +1329,11 @@ test "/revise comes to rest, in later sessions too, until the dictionary changes
           read g, two keys off, but the poet was stretching.
 
       12 characters: 5 kept, 6 corrected, 1 discarded. Liberties taken: 26.
-
+      """,
+  ),
+  turn(
+    "nkcdbskxixobe",
+    """
       No. 3. Lines on the Sock
 
           No¹ dry² sock³ sobs.⁴
@@ -1564,7 +1353,11 @@ test "/revise comes to rest, in later sessions too, until the dictionary changes
           s, a whisker's breadth away.
 
       13 characters: 4 kept, 9 corrected, 0 discarded. Liberties taken: 31.
-
+      """,
+  ),
+  turn(
+    "vwwoqsnllyxrzp",
+    """
       No. 4. Ode to the Trap
 
           Alas,¹ no² trap.³
@@ -1586,123 +1379,6 @@ test "/revise comes to rest, in later sessions too, until the dictionary changes
 
       I now see that No. 2 opened the Experimental Hunting Period. Type /career for
       my argument.
-
-      Edition 2, purged of the errors of my predecessor, who was myself.
-
-      No. 2. Ode to the Rat
-          was: Laws¹ nab² a³ rag.⁴
-          now: Laws¹ nab² a³ rat.⁴
-
-      No. 3. Against Mice
-          was: No¹ dry² sock³ sobs.⁴
-          now: Mice¹ hid.² / I³ dine.⁴
-
-      Edition 3, purged of the errors of my predecessor, who was myself.
-
-      No. 1. Ode to Pork
-          was: Cod¹ rubs² high³ pork.⁴
-          now: Cod¹ runs² into³ pork.⁴
-
-      I stand by every word of edition 3.
-
-      I stand by every word of edition 3.
-      """
-
-    expect session("/revise\n/teach cry zzzzzzzzzzzzzzzz\n/revise\n/revise\n").trim_end() == """
-      I stand by every word of edition 3.
-
-      Added to my dictionary: cry zzzzzzzzzzzzzzzz
-
-      Edition 4, purged of the errors of my predecessor, who was myself.
-
-      No. 1. Ode to Pork
-          was: Cod¹ runs² into³ pork.⁴
-          now: Cod¹ rubs² high³ pork.⁴
-
-      I stand by every word of edition 4.
-      """
-  })
-}
-
-test "he may go back to earlier verses, if the dictionary has changed since" with scenarios {
-  with_tool(() => {
-    expect session(
-      "i love mummy\n/teach name mummy\n/revise\n/forget mummy\n/revise\n/teach name mummy\n/revise\n/revise\n"
-    ).trim_end() == """
-      No. 1. Lines on Joy
-
-          I¹ love² my³ joy.⁴
-
-       1. I] ‹i ›
-          Here an editor can only stand aside.
-       2. love] ‹love ›
-          Exactly as typed. I had to sit down.
-       3. my] ‹mu›
-          For ‹u› read y, one key off; I was present, and saw the intention.
-       4. joy] ‹mmy›
-          For ‹m› read j, close enough to have been warmed by the same toe. For ‹m›
-          read o, two keys off, and demanded by the meter.
-
-      12 characters: 9 kept, 3 corrected, 0 discarded. Liberties taken: 13.
-
-      Added to my dictionary: name mummy
-
-      Edition 2, purged of the errors of my predecessor, who was myself.
-
-      No. 1. Ode to Mummy
-          was: I¹ love² my³ joy.⁴
-          now: I¹ love² Mummy.³
-
-      Struck from my dictionary: name mummy
-
-      Edition 3, purged of the errors of my predecessor, who was myself.
-
-      No. 1. Lines on Joy
-          was: I¹ love² Mummy.³
-          now: I¹ love² my³ joy.⁴
-
-      Added to my dictionary: name mummy
-
-      Edition 4, purged of the errors of my predecessor, who was myself.
-
-      No. 1. Ode to Mummy
-          was: I¹ love² my³ joy.⁴
-          now: I¹ love² Mummy.³
-
-      I stand by every word of edition 4.
-      """
-  })
-}
-
-// From edition 2 on, each revision of these would undo the one before.
-const restless = "clfrkbdumghoioek\nlawxhnqnzrqj\nnkcdbskxixobe\nvwwoqsnllyxrzp\n"
-
-test "/revise stays at rest after a command that leaves the dictionary as it was" with scenarios {
-  set_time_limit(120s)
-  with_tool(() => {
-    _ = session("{restless}/teach cry zzzzzzzzzzzzzzzz\n/revise\n/revise")
-    expect session("/teach cry zzzzzzzzzzzzzzzz\n/forget zz\n/revise")
-      .ends_with("\n\nI stand by every word of edition 3.\n\n")
-  })
-}
-
-test "an edition from before the last poem doesn't hold back a revision" with scenarios {
-  set_time_limit(120s)
-  with_tool(() => {
-    _ = session("{restless}/revise\n/revise\no")
-    expect session("/revise").starts_with("Edition 4, ")
-    expect session("/revise") == "I stand by every word of edition 4.\n\n"
-  })
-}
-
-test "in an earlier release's file, /revise avoids only the editions from its present one on"
-    with scenarios {
-  set_time_limit(120s)
-  with_tool(() => {
-    _ = session("{restless}/revise\n/revise")
-    saved = saved_works()
-    write_file(works_file, saved.replace(`,"revisions":2`, ""))
-    expect session("/revise").starts_with("Edition 4, ")
-    expect session("/revise") == "I stand by every word of edition 4.\n\n"
-  })
-}
+      """,
+  ),
+]
