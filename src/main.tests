@@ -1,13 +1,10 @@
 // Helpers for running the real main on a simulated machine. The tests that do so are in scenarios/,
 // one file for each subject.
-import tasks
 import server/scenarios {
-  CommandResult, HostProcess, becomes_true, check_all_or_nothing, check_concurrent, main_host,
-  read_file, run_command, start_command, write_file,
+  CommandResult, HostProcess, becomes_true, read_file, run_command, start_command, write_file,
 }
 import ./entry
 import ./mashing { mash, nth_spelling, unquote }
-import ./scenarios/old_files { two_editions }
 
 pub fn with_tool(scene: fn()) { scenarios.run(main, autostart: false, scene) }
 
@@ -80,15 +77,6 @@ pub fn verses(printed: Str) -> List<Text> {
     .map(verse => verse.trim().replace("\n    ", " / "))
 }
 
-// A session on this file ends with a report, answers none of its input, and leaves the file alone.
-fn expect_refused(damaged: Str, input: Str) {
-  write_file(works_file, damaged)
-  outcome = run_command("", input: input)
-  expect outcome.exit_code == 1 and outcome.stdout == ""
-  expect outcome.stderr.starts_with("kitten: the collection can't be read: ")
-  expect saved_works() == damaged
-}
-
 test "a line of nonsense is published with its footnotes" with scenarios {
   with_tool(() => {
     expect session("asdfghjkl;\n").trim_end() == """
@@ -117,74 +105,6 @@ test "a blank line isn't a poem, and nor is one that isn't text" with scenarios 
     expect session("\n  \n") == ""
     expect session([0xff, '\n']).contains("isn't UTF-8")
     expect session("milk").starts_with("No. 1. Ode to Milk\n")
-  })
-}
-
-test "the works accumulate from one session to the next, in the file that's named" with scenarios {
-  with_tool(() => {
-    _ = session("milk\n")
-    expect session("ham\n").starts_with("No. 2. ")
-    expect run_command("toddler.json", input: "jam\n").stdout.starts_with("No. 1. ")
-  })
-}
-
-test "a damaged collection is reported, and left as it is" with scenarios {
-  with_tool(() => {
-    damaged = each("", "my shopping list", `{"name":"another program's"}`)
-    expect_refused(damaged, input: "milk\n")
-  })
-}
-
-test "a collection with a page that he couldn't have written is reported, and left as it is"
-    with scenarios {
-  with_tool(() => {
-    _ = session("milk\n")
-    saved = saved_works()
-    damaged = each(
-      saved.replace(`"source":"milk"`, `"source":""`),
-      saved.replace(`"edition":1,"page"`, `"edition":2,"page"`),
-    )
-
-    expect_refused(damaged, input: "/revise\n")
-  })
-}
-
-test "a collection with an impossible series of editions is reported, and left as it is"
-    with scenarios {
-  with_tool(() => {
-    saved = two_editions.utf8_lossy()
-    damaged = each(
-      saved.replace(`"edition":2,"works"`, `"edition":9223372036854775807,"works"`),
-      saved.replace(`"edition":1,"page"`, `"edition":-1,"page"`),
-      saved.replace(`"edition":1,"page"`, `"edition":2,"page"`),
-      saved.replace(`"word":"gull","source":"hjkl;"`, `"word":"gull","source":"gull;"`),
-    )
-
-    expect_refused(damaged, input: "/revise\n")
-  })
-}
-
-test "two kittens at once are published one after the other" with scenarios {
-  with_tool(() => check_concurrent("", "", first_input: "milk\n", second_input: "ham\n"))
-}
-
-test "whatever fails, a poem is published whole or not at all" with scenarios {
-  with_tool(() => {
-    _ = session("milk\n")
-    check_all_or_nothing("", input: "ham\n")
-  })
-}
-
-test "a poem that can't be saved isn't shown, and the session ends" with scenarios {
-  with_tool(() => {
-    _ = session("asdfghjkl;\nmice\nmoths")
-    saved = saved_works()
-    main_host().edit_disk((edit disk) => disk.free_bytes = 0)
-    outcome = run_command("", input: each("ham\n/works\n", "/revise\n/works\n"))
-    expect outcome.exit_code == 1
-      and outcome.stdout == ""
-      and outcome.stderr.starts_with("kitten: ")
-    expect saved_works() == saved
   })
 }
 
@@ -278,132 +198,6 @@ test "a reader can rebuild the line from the printed page alone" (seed: u64, any
     printed = session(line)
     headings = printed.lines().filter(row => not row.starts_with("    ") and row.contains("] ‹"))
     expect headings.map(row => unquote(row)).join("") == line
-  })
-}
-
-test "at a terminal, he introduces himself and answers each line as it comes" with scenarios {
-  with_tool(() => {
-    process = open_session()
-    process.type_text("milk\r")
-    expect becomes_true(1s, () => process.stdout().contains("Ode to Milk"))
-
-    // What has been shown has been saved.
-    process.signal(:kill)
-    expect session("/original 1") == "‹milk›\n\n"
-  })
-}
-
-test "in a logged session, my keys go to the terminal and his answers to the log" with scenarios {
-  with_tool(() => {
-    process = open_session(is_logged: true)
-    greeting = process.stdout()
-    process.type_text("milk\r\u{4}")
-    expect process.wait_for_exit(1s) == 0
-    expect process.terminal_output().lines() == ["milk"]
-    expect process.stdout() == greeting + session("/read 1")
-  })
-}
-
-test "the line that I was typing is still there after Ctrl-Z" with scenarios {
-  with_tool(() => {
-    process = open_session(is_logged: each(false, true))
-    process.type_text("the cat sl\u{1a}")
-    expect becomes_true(1s, () => process.terminal_output().count("the cat sl") == 2)
-    process.type_text("eeps\r/quit\r")
-    expect process.wait_for_exit(1s) == 0
-    expect session("/original 1") == "‹the cat sleeps›\n\n"
-  })
-}
-
-const waiting = "Another session has the collection. I am waiting."
-const not_taken = "That line was not taken."
-
-// Keeps the collection from every session until `scene` is over.
-fn while_held(scene: fn()) {
-  tasks.cancel_when(
-    () => {
-      _ = tasks.sleep(1s)
-      scene()
-    },
-    () => io.update(works_file, _ => {
-      _ = tasks.sleep(forever)
-      fail io.error(works_file, :canceled)
-    }) catch _ {},
-  )
-}
-
-table Key | sends: Str {
-  letter  | "o"
-  enter   | "\r"
-  erase   | "\u{7f}"
-  kill    | "\u{15}"
-  leave   | "\u{4}"
-  suspend | "\u{1a}"
-}
-
-type Keys = List<Key> where it.size <= 8
-
-// These are all the kinds of line that have to wait for their turn.
-fn any_change() -> Str { each("milk", "/revise", "/teach name jo", "/forget miso") }
-
-test "whatever I've typed while he waits, I can get out in a second, and nothing is changed" (
-  keys: Keys,
-  is_logged: Bool,
-  is_backslash: Bool,
-) with scenarios {
-  set_time_limit(120s)
-  with_tool(() => {
-    _ = session("miso\n/teach name miso")
-    saved = saved_works()
-    process = open_session(is_logged)
-    while_held(() => {
-      process.type_text("{any_change()}\r")
-      expect not becomes_true(1.9s, () => process.terminal_output().contains(waiting))
-      expect becomes_true(0.5s, () => process.terminal_output().contains(waiting))
-      for key in keys { process.type_text(key.sends) }
-      process.type_text(if is_backslash { "\u{1c}" } else { "\u{3}" })
-      expect process.wait_for_exit(1s) == 130
-    })
-
-    expect process.terminal_output().lines().last_items(2) == [waiting, not_taken]
-    expect saved_works() == saved
-    if is_logged { expect process.stdout().ends_with("as Ctrl-D does\n\n") }
-  })
-}
-
-test "left to wait, he answers all my keys just as if he hadn't had to" (early: Keys, late: Keys)
-    with scenarios {
-  set_time_limit(120s)
-  with_tool(() => {
-    _ = session("miso\n/teach name miso")
-    saved = saved_works()
-    first = "{any_change()}\r" + early.map(key => key.sends).join("")
-    rest = late.map(key => key.sends).join("") + "\r/quit\r"
-    patient = open_session(is_logged: true)
-    while_held(() => {
-      patient.type_text(first)
-      expect becomes_true(3s, () => patient.terminal_output().contains(waiting))
-      patient.type_text(rest)
-      expect patient.wait_for_exit(15s) is none
-    })
-
-    expect patient.wait_for_exit(5s) == 0 and patient.stderr() == ""
-    expect patient.terminal_output().count(waiting) == 1
-    changed = saved_works()
-
-    write_file(works_file, saved)
-    prompt = open_session(is_logged: true)
-    prompt.type_text(first + rest)
-    expect prompt.wait_for_exit(5s) == 0 and not prompt.terminal_output().contains(waiting)
-    expect patient.stdout() == prompt.stdout() and saved_works() == changed
-  })
-}
-
-test "a poem that arrives during a revision isn't lost" with scenarios {
-  set_time_limit(120s)
-  with_tool(() => {
-    _ = session("asdfghjkl;\nmice\nmoths")
-    check_concurrent("", "", first_input: "/revise\n", second_input: "ham\n")
   })
 }
 
@@ -610,42 +404,6 @@ test "a session that's open uses a word from its next line, and another collecti
     process.type_text("miso\r/quit\r")
     expect process.wait_for_exit(1s) == 0
     expect not session("/read 2").contains("Miso")
-  })
-}
-
-test "two sessions that teach, forget or publish at once take turns" with scenarios {
-  set_time_limit(120s)
-  with_tool(() => {
-    _ = session("/teach name jo")
-    other = each("/teach cry mrrp\n", "/forget jo\n", "miso\n")
-    check_concurrent("", "", first_input: "/teach name miso\n", second_input: other)
-  })
-}
-
-test "whatever fails, a word is taught or forgotten whole or not at all" with scenarios {
-  set_time_limit(120s)
-  with_tool(() => {
-    _ = session("milk\n/teach noun zoom\n/teach verb zoom")
-    check_all_or_nothing("", input: each("/teach name miso\n", "/forget zoom\n"))
-  })
-}
-
-test "a change to the dictionary that can't be saved isn't announced" with scenarios {
-  with_tool(() => {
-    _ = session("/teach name jo")
-    saved = saved_works()
-    main_host().edit_disk((edit disk) => disk.free_bytes = 0)
-    outcome = run_command("", input: each("/teach name miso\n", "/forget jo\n"))
-    expect outcome.exit_code == 1 and outcome.stdout == ""
-    expect saved_works() == saved
-  })
-}
-
-test "a collection with an impossible entry is reported, and left as it is" with scenarios {
-  with_tool(() => {
-    _ = session("/teach name miso")
-    damaged = saved_works().replace("miso", "mi5o")
-    expect_refused(damaged, input: "/teach name jo\n")
   })
 }
 
