@@ -1,10 +1,9 @@
 // Helpers for running the real main on a simulated machine. The tests that do so are in scenarios/,
 // one file for each subject.
 import server/scenarios {
-  CommandResult, HostProcess, becomes_true, read_file, run_command, start_command, write_file,
+  CommandResult, HostProcess, becomes_true, read_file, run_command, start_command,
 }
-import ./entry
-import ./mashing { mash, nth_spelling, unquote }
+import ./mashing { mash, unquote }
 
 pub fn with_tool(scene: fn()) { scenarios.run(main, autostart: false, scene) }
 
@@ -198,361 +197,6 @@ test "a reader can rebuild the line from the printed page alone" (seed: u64, any
     printed = session(line)
     headings = printed.lines().filter(row => not row.starts_with("    ") and row.contains("] ‹"))
     expect headings.map(row => unquote(row)).join("") == line
-  })
-}
-
-test "he learns a name, and still has it in the next session" with scenarios {
-  with_tool(() => {
-    expect_session([
-      turn("/words", "You have taught me nothing."),
-      turn("/teach name Miso", "Added to my dictionary: name miso"),
-      faultless("Miso naps on the desk", "No. 1. Ode to Miso", "Miso¹ naps² on³ the⁴ desk.⁵"),
-    ])
-
-    expect_session([
-      turn("/words", "name miso"),
-      turn(
-        "i love misp",
-        """
-          No. 2. Concerning Miso
-
-              I¹ love² Miso.³
-
-           1. I] ‹i ›
-              So in the manuscript.
-           2. love] ‹love ›
-              Letter-perfect. Let my critics explain that.
-           3. Miso] ‹misp›
-              For ‹p› read o, adjacent, and hidden at the time by the tail.
-
-          11 characters: 10 kept, 1 corrected, 0 discarded. Liberties taken: 3.
-          """,
-      ),
-    ])
-  })
-}
-
-test "a taught word has its article and its form in -s" with scenarios {
-  with_tool(() => {
-    expect_session([
-      teach("noun a unicorn"),
-      turn("/teach  noun Goose/Geese", "Added to my dictionary: noun goose/geese"),
-      teach("verb zoom"),
-      faultless("a unicorn zooms", "No. 1. Ode to the Unicorn", "A¹ unicorn² zooms.³"),
-      faultless("geese zoom", "No. 2. Ode to Geese", "Geese¹ zoom.²"),
-    ])
-  })
-}
-
-test "he keeps his own use of a word that's taught and forgotten" with scenarios {
-  with_tool(() => {
-    expect_session([
-      teach("name joy"),
-      faultless("I love Joy", "No. 1. Ode to Joy", "I¹ love² Joy.³"),
-      turn("/forget joy", "Struck from my dictionary: name joy"),
-      turn("/forget joy", "You never taught me that word."),
-      faultless("I love joy", "No. 2. Ode to Joy", "I¹ love² joy.³"),
-    ])
-  })
-}
-
-test "a taught word's theme counts toward the career, even once it's forgotten" with scenarios {
-  with_tool(() => {
-    expect_session([
-      teach("mass catnip love"),
-      faultless("catnip", "No. 1. Ode to Catnip", "Catnip.¹"),
-      faultless("I need catnip", "No. 2. Ode to Catnip", "I¹ need² catnip.³"),
-      faultless("I sit", "No. 3. Fragment", "I¹ sit.²").announcing("Classical Romantic"),
-      turn("/forget catnip", "Struck from my dictionary: mass catnip love"),
-      turn(
-        "/career",
-        """
-          The Poet's Career
-
-          The poet's great subject is love, found in 2 of the 3 poems ("catnip"). The
-          poet denies it, and has left the room.
-
-          Nos. 1 to 3: the Classical Romantic Period ("catnip"). The spelling is so good
-          that some have suspected a human.
-          """,
-      ),
-    ])
-  })
-}
-
-test "once he has a theory, he looks for names too" with scenarios {
-  with_tool(() => {
-    expect_session([
-      teach("name miso"),
-      faultless("I sleep", "No. 1. Fragment", "I¹ sleep.²"),
-      faultless("I nap", "No. 2. Fragment", "I¹ nap.²"),
-      faultless("I sit", "No. 3. Fragment", "I¹ sit.²").announcing("Classical Slumber"),
-      turn(
-        "kudp",
-        """
-          No. 4. Ode to Miso
-
-              Miso.¹
-
-           1. Miso] ‹kudp›
-              For ‹k› read m, the next key, which had a crumb on it. For ‹u› read i, one
-              key off; I was present, and saw the intention. For ‹d› read s, close
-              enough to have been warmed by the same toe. For ‹p› read o, a neighbor,
-              and so much more beautiful.
-
-          Professor Dachshund, who merely counts keys, reads "mud". He forgets the
-          poet's preoccupation with Miso. I take 1 more liberty than he does.
-
-          4 characters: 0 kept, 4 corrected, 0 discarded. Liberties taken: 12.
-          """,
-      ),
-    ])
-  })
-}
-
-test "an entry is replaced in its place, and a word is forgotten in every kind" with scenarios {
-  with_tool(() => {
-    expect_session([
-      teach("verb zoom"),
-      teach("cry mrrp"),
-      teach("noun zoom"),
-      teach("verb zoom hunt"),
-      turn(
-        "/words",
-        """
-          verb zoom hunt
-          cry mrrp
-          noun zoom
-          """,
-      ),
-      turn(
-        "/forget zoom",
-        """
-          Struck from my dictionary: verb zoom hunt
-          Struck from my dictionary: noun zoom
-          """,
-      ),
-      turn("/forget cat", "You never taught me that word."),
-      turn("/words", "cry mrrp"),
-      turn("/works", "Nothing has been published. The world waits."),
-    ])
-  })
-}
-
-test "the wrong arguments print the help, and teach him nothing" with scenarios {
-  with_tool(() => {
-    help = session("/help")
-    expect ["/teach KIND [a|an] WORD [THEME]", "/words", "/forget WORD"].all(
-      use => help.contains(use)
-    )
-    expect session(each("/teach name a miso", "/teach", "/words now", "/forget")) == help
-    expect read_file(works_file) is none
-  })
-}
-
-test "each kind of taught word is read where his own would be" with scenarios {
-  with_tool(() => {
-    _ = session(
-      "/teach cry mrrp\n/teach adjective an honest\n/teach noun puppy\n/teach transitive squish"
-    )
-    _ = session("/teach mass catnip\n/teach verb do/does\n/teach adverb up\n/teach name miso")
-    printed = session("mrrp an honest puppy squishes catnip and miso does up near puppies")
-    expect verses(printed)
-      == ["Mrrp,¹ an² honest³ puppy⁴ squishes⁵ catnip⁶ / and⁷ Miso⁸ does⁹ up¹⁰ / near¹¹ puppies.¹²"]
-    expect printed.contains("Liberties taken: 0.")
-    expect not session(each("a honest puppy", "the miso", "a catnip", "i squish", "i do catnip"))
-      .contains("Liberties taken: 0.")
-  })
-}
-
-test "a name makes a favorite only if it has a theme" with scenarios {
-  with_tool(() => {
-    expect session("/teach name miso\nmiso\nmiso\nmiso\n/career").contains("I have no theory yet.")
-    expect session("/teach name mummy love\nmummy\nmummy\n/career")
-      .contains("great subject is love, found in 2 of the 5 poems (\"Mummy\").")
-  })
-}
-
-test "he says when his dictionary is full" with scenarios {
-  set_time_limit(120s)
-  with_tool(() => {
-    var works = Collection()
-    for number in 0..199 {
-      expect works.teach(entry.parse(["cry", nth_spelling(number)]) else panic("it's an entry"))
-    }
-
-    write_file(works_file, json.encode(works))
-    expect session("/teach name miso") == "Added to my dictionary: name miso\n\n"
-    listed = session("/words")
-    expect session("/teach noun miso") == "My dictionary is full.\n\n"
-    expect session("/words") == listed
-    expect session("/teach cry aa love") == "Added to my dictionary: cry aa love\n\n"
-    expect session("/words") == listed.replace("cry aa\n", "cry aa love\n")
-  })
-}
-
-test "a session that's open uses a word from its next line, and another collection doesn't"
-    with scenarios {
-  with_tool(() => {
-    process = open_session()
-    _ = session("/teach name miso")
-    process.type_text("miso\r")
-    expect becomes_true(1s, () => process.stdout().contains("No. 1. Ode to Miso"))
-    expect not run_command("toddler.json", input: "miso\n").stdout.contains("Miso")
-
-    _ = session("/forget miso")
-    process.type_text("miso\r/quit\r")
-    expect process.wait_for_exit(1s) == 0
-    expect not session("/read 2").contains("Miso")
-  })
-}
-
-test "a word that I teach with no theme still counts toward his" with scenarios {
-  with_tool(() => {
-    expect_session([
-      teach("mass tuna"),
-      faultless("tuna", "No. 1. Ode to Tuna", "Tuna.¹"),
-      faultless("I need tuna", "No. 2. Ode to Tuna", "I¹ need² tuna.³"),
-      faultless("I sit", "No. 3. Fragment", "I¹ sit.²").announcing("Classical Hunger"),
-      turn("/words", "mass tuna"),
-      turn(
-        "/career",
-        """
-          The Poet's Career
-
-          The poet's great subject is hunger, found in 2 of the 3 poems ("tuna"). Only
-          one who has seen the bottom of the bowl could write so.
-
-          Nos. 1 to 3: the Classical Hunger Period ("tuna"). The spelling is so good
-          that some have suspected a human.
-          """,
-      ),
-    ])
-  })
-}
-
-test "a theme that I give counts in place of his" with scenarios {
-  with_tool(() => {
-    expect_session([
-      teach("mass tuna love"),
-      faultless("tuna", "No. 1. Ode to Tuna", "Tuna.¹"),
-      faultless("I need tuna", "No. 2. Ode to Tuna", "I¹ need² tuna.³"),
-      faultless("I sit", "No. 3. Fragment", "I¹ sit.²").announcing("Classical Romantic"),
-    ])
-  })
-}
-
-// After these three poems, he's looking for hunger.
-const hunger_period: List<Turn> = [
-  faultless("milk", "No. 1. Ode to Milk", "Milk.¹"),
-  faultless("ham", "No. 2. Ode to Ham", "Ham.¹"),
-  faultless("jam", "No. 3. Ode to Jam", "Jam.¹").announcing("Classical Hunger"),
-]
-
-// The nearest reading of this line is "fun sags", which he leaves only for the theme of "tuna".
-fn bent_to_tuna(number: Int, toward: Str) -> Turn {
-  turn(
-    "tunsxvz",
-    """
-      No. {number}. Lines on Tuna
-
-          Tuna.¹
-
-       1. tuna] ‹tunsxvz›
-          I omit ‹sx›, which came down with a neighboring key; genius has broad
-          feet. I reject ‹v›, which the poet would surely have cut in proof. For ‹z›
-          read a, next door. Keats needed more help than this.
-
-      Professor Dachshund, who merely counts keys, reads "fun sags". He forgets the
-      poet's preoccupation with {toward}. I take 3 more liberties than he does.
-
-      7 characters: 3 kept, 1 corrected, 3 discarded. Liberties taken: 19.
-      """,
-  )
-}
-
-test "my theme wins even while he's looking for his" with scenarios {
-  with_tool(() => {
-    expect_session(
-      hunger_period + [
-        teach("mass tuna love"),
-        faultless("tuna", "No. 4. Ode to Tuna", "Tuna.¹"),
-        faultless("I need tuna", "No. 5. Ode to Tuna", "I¹ need² tuna.³"),
-        bent_to_tuna(6, toward: "love"),
-        turn(
-          "/career",
-          """
-            The Poet's Career
-
-            The poet's great subject is hunger, found in 3 of the 6 poems ("milk", "ham",
-            "jam"). Only one who has seen the bottom of the bowl could write so.
-
-            Beneath that lies love, found in 3 of the 6 poems ("tuna"). The poet denies
-            it, and has left the room.
-
-            Nos. 1 to 6: the Classical Hunger Period ("milk", "ham", "jam"). The spelling
-            is so good that some have suspected a human.
-            """,
-        ),
-      ]
-    )
-  })
-}
-
-test "he doesn't bend toward a word that I've taken from his theme, until I forget it"
-    with scenarios {
-  with_tool(() => {
-    expect_session(
-      hunger_period + [
-        teach("mass tuna love"),
-        turn(
-          "tunsxvz",
-          """
-            No. 4. In Praise of Fun
-
-                Fun¹ sags.²
-
-             1. fun] ‹tun›
-                For ‹t› read f, the very next key.
-             2. sags] ‹sxvz›
-                For ‹x› read a, two keys off, and demanded by the meter. For ‹v› read g,
-                its neighbor, at which the poet was plainly aiming. For ‹z› read s, one
-                key away; the desk is known to slope.
-
-            7 characters: 3 kept, 4 corrected, 0 discarded. Liberties taken: 16.
-            """,
-        ),
-        turn("/forget tuna", "Struck from my dictionary: mass tuna love"),
-        bent_to_tuna(5, toward: "hunger"),
-      ]
-    )
-  })
-}
-
-test "my theme is for the form in -s too" with scenarios {
-  with_tool(() => {
-    expect_session(
-      hunger_period + [
-        teach("noun egg love"),
-        faultless("two eggs", "No. 4. Ode to Eggs", "Two¹ eggs.²"),
-        faultless("I see an egg", "No. 5. Ode to the Egg", "I¹ see² an³ egg.⁴"),
-        turn(
-          "/career",
-          """
-            The Poet's Career
-
-            The poet's great subject is hunger, found in 3 of the 5 poems ("milk", "ham",
-            "jam"). Only one who has seen the bottom of the bowl could write so.
-
-            Beneath that lies love, found in 2 of the 5 poems ("eggs", "egg"). The poet
-            denies it, and has left the room.
-
-            Nos. 1 to 5: the Classical Hunger Period ("milk", "ham", "jam"). The spelling
-            is so good that some have suspected a human.
-            """,
-        ),
-      ]
-    )
   })
 }
 
