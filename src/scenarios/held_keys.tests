@@ -1,6 +1,6 @@
 // How a footnote counts a run of one character.
 import server/scenarios
-import /src/main { session, with_tool }
+import /src/main { expect_session, session, turn, with_tool }
 import /src/mashing { unquote }
 
 test "a held key is counted, but /original spells it out" with scenarios {
@@ -158,5 +158,47 @@ test "a line that looks like a count can be told from one, and /original has it 
     headings = session(line).lines().filter(row => row.contains("] ‹"))
     expect headings.map(row => unquote(row)).join("") == line
     expect session("/original 1") == "‹{line}›\n\n"
+  })
+}
+
+test "a digit after a count or a typed × is written by its number, except by /original"
+    with scenarios {
+  with_tool(() => {
+    expect_session([
+      turn(
+        "jjjjjjjjjjjj3",
+        """
+          No. 1. Against Mud
+
+              Mud.¹
+
+           1. mud] ‹j×12⟨U+0033⟩›
+              For ‹j› read m, which it touches. The sense requires it. For ‹j› read u,
+              one key over, a common slip among writers with four feet. I omit ‹j×10›, a
+              held key: a direction to the singer, no more. For ‹3› read d, two keys
+              off, but the poet was stretching.
+
+          13 characters: 0 kept, 3 corrected, 10 discarded. Liberties taken: 23.
+          """,
+      ),
+      turn(
+        "j×123",
+        """
+          No. 2. Lines on Jaws
+
+              Jaws.¹
+
+           1. jaws] ‹j×⟨U+0031⟩23›
+              I reject ‹×›, which the poet would surely have cut in proof. For ‹1› read
+              a, two keys off, and demanded by the meter. For ‹2› read w, the next key
+              along; the poet was facing the other way. For ‹3› read s, two keys off,
+              but the poet was stretching.
+
+          5 characters: 1 kept, 3 corrected, 1 discarded. Liberties taken: 25.
+          """,
+      ),
+      turn("/original 1", "‹jjjjjjjjjjjj3›"),
+      turn("/original 2", "‹j×123›"),
+    ])
   })
 }

@@ -1,6 +1,8 @@
 // Collections that earlier releases wrote. Never bring the files in old_files/ up to date.
 import server/scenarios { write_file }
-import /src/main { input_of, saved_works, session, verses, with_tool, works_file }
+import /src/main {
+  expect_session, input_of, saved_works, session, turn, verses, with_tool, works_file,
+}
 import ./editions { restless_poems }
 
 // The first release wrote this poem and revised it.
@@ -124,5 +126,46 @@ test "in an earlier release's file, /revise avoids only the editions from its pr
     write_file(works_file, saved.replace(`,"revisions":2`, ""))
     expect session("/revise").starts_with("Edition 4, ")
     expect session("/revise") == "I stand by every word of edition 4.\n\n"
+  })
+}
+
+test "beside an old page, /original and a new page give its invisible character by number"
+    with scenarios {
+  with_tool(() => {
+    write_file(works_file, bare_quotation)
+    as_published = turn(
+      "/read 1",
+      """
+        No. 1. In Praise of Milk
+
+            Milk.¹
+
+         1. milk] ‹mi\u{200b}lk⟨U+0009⟩›
+            I reject ‹\u{200b}›, which the poet would surely have cut in proof. I reject
+            ‹⟨U+0009⟩›, an interpolation by a later paw.
+
+        6 characters: 4 kept, 0 corrected, 2 discarded. Liberties taken: 16.
+        """,
+    )
+
+    expect_session([
+      as_published,
+      turn("/original 1", "‹mi⟨U+200B⟩lk⟨U+0009⟩›"),
+      turn(
+        "mi\u{200b}lk\t",
+        """
+          No. 2. In Praise of Milk
+
+              Milk.¹
+
+           1. milk] ‹mi⟨U+200B⟩lk⟨U+0009⟩›
+              I reject ‹⟨U+200B⟩›, which the poet would surely have cut in proof. I
+              reject ‹⟨U+0009⟩›, an interpolation by a later paw.
+
+          6 characters: 4 kept, 0 corrected, 2 discarded. Liberties taken: 16.
+          """,
+      ),
+      as_published,
+    ])
   })
 }

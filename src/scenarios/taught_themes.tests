@@ -1,6 +1,7 @@
 // Which theme a taught word counts toward, and when he looks for it.
 import server/scenarios
 import /src/main { Turn, expect_session, faultless, session, teach, turn, with_tool }
+import ./career { hunger_period }
 
 test "a taught word's theme counts toward the career, even once it's forgotten" with scenarios {
   with_tool(() => {
@@ -98,13 +99,6 @@ test "a theme that I give counts in place of his" with scenarios {
     ])
   })
 }
-
-// After these three poems, he's looking for hunger.
-const hunger_period: List<Turn> = [
-  faultless("milk", "No. 1. Ode to Milk", "Milk.¹"),
-  faultless("ham", "No. 2. Ode to Ham", "Ham.¹"),
-  faultless("jam", "No. 3. Ode to Jam", "Jam.¹").announcing("Classical Hunger"),
-]
 
 // The nearest reading of this line is "fun sags", which he leaves only for the theme of "tuna".
 fn bent_to_tuna(number: Int, toward: Str) -> Turn {
@@ -210,5 +204,30 @@ test "my theme is for the form in -s too" with scenarios {
         ),
       ]
     )
+  })
+}
+
+test "my theme takes his plural and his past tense too" with scenarios {
+  with_tool(() => {
+    expect_session([
+      teach("noun mice love"),
+      teach("verb lay love"),
+      faultless("mice", "No. 1. Ode to Mice", "Mice.¹"),
+      faultless("I lay", "No. 2. Fragment", "I¹ lay.²"),
+      faultless("a mouse", "No. 3. Ode to the Mouse", "A¹ mouse.²")
+        .announcing("Classical Romantic"),
+      turn(
+        "/career",
+        """
+          The Poet's Career
+
+          The poet's great subject is love, found in 2 of the 3 poems ("mice", "lay").
+          The poet denies it, and has left the room.
+
+          Nos. 1 to 3: the Classical Romantic Period ("mice", "lay"). The spelling is so
+          good that some have suspected a human.
+          """,
+      ),
+    ])
   })
 }
