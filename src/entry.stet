@@ -2,16 +2,16 @@
 import ./grammar { Part, Sound }
 import ./lexicon { Theme, Word }
 
-// Each kind behaves as the lines of lexicon.txt that it's filed with.
-pub table Kind | filed_as: Str  | takes_article: Bool | has_form_in_s: Bool {
-  name         | "name"         | false               | false
-  noun         | "noun"         | true                | true
-  mass         | "mass"         | false               | false
-  adjective    | "adjective"    | true                | false
-  verb         | "intransitive" | false               | true
-  transitive   | "transitive"   | false               | true
-  adverb       | "adverb"       | false               | false
-  cry          | "cry"          | false               | false
+// The kinds of word that can be taught, each with the part of speech of an entry's own word.
+pub table Kind | part: Part                   | takes_article: Bool | has_form_in_s: Bool {
+  name         | :name                        | false               | false
+  noun         | :noun(:singular)             | true                | true
+  mass         | :noun(:mass)                 | false               | false
+  adjective    | :adjective                   | true                | false
+  verb         | :verb(:intransitive, :sleep) | false               | true
+  transitive   | :verb(:transitive, :sleep)   | false               | true
+  adverb       | :adverb                      | false               | false
+  cry          | :cry                         | false               | false
 }
 
 pub table Article | sound: Sound {
@@ -51,18 +51,14 @@ pub fn parse(arguments: [Str]) -> Entry? {
 pub fn Entry.text(self) -> Text {
   var parts: List<Text> = [@kind.name]
   if @article is some(article) { parts.push(article.name) }
-  parts.push(@spelled())
+  parts.push(if @with_s is some(form) { "{@word}/{form}" } else { @word })
   if @theme is some(theme) { parts.push(theme.name) }
   parts.join(" ")
 }
 
-fn Entry.spelled(self) -> Text {
-  if @with_s is some(form) { "{@word}/{form}" } else { @word }
-}
-
 pub fn Entry.words(self) -> List<Word> {
-  forms = lexicon.forms(@kind.filed_as, @spelled())
-  theme = @theme else own_theme(@word, forms[0].1)
+  forms = lexicon.forms(@word, @kind.part, @with_s)
+  theme = @theme else own_theme(@word, @kind.part)
   forms.map(((spelling, part)) => {
     Word { spelling, part, theme, said: @article?.sound, is_theme_given: @theme is not none }
   })

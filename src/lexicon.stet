@@ -1,5 +1,5 @@
 // The words that the editor knows, which are read from lexicon.txt when the program is built.
-import ./grammar { Part, Pattern, Sound }
+import ./grammar { Part, Sound }
 
 pub table Theme | title: Str   | topic: Str {
   hunger        | "Hunger"     | "hunger"
@@ -102,13 +102,17 @@ pub fn parse(text: Str) -> List<Word> {
   var found = List<Word>(), theme: Theme? = none
   for line in text.lines() {
     if line.is_blank() or line.starts_with("#") { continue }
-    (kind, some(entries)) = line.cut(':') else {
+    (label, some(listed)) = line.cut(':') else {
       theme = parse_heading(line)
       continue
     }
 
-    for entry in entries.words() {
-      for (spelling, part) in forms(kind, entry) { found.push(Word { spelling, part, theme }) }
+    filed_as = part_for(label) else panic("an unknown kind of word")
+    for written in listed.words() {
+      (base, with_s) = written.cut('/')
+      for (spelling, part) in forms(base, filed_as, with_s) {
+        found.push(Word { spelling, part, theme })
+      }
     }
   }
 
@@ -120,15 +124,16 @@ fn parse_heading(line: Str) -> Theme? {
   Theme.all.first_where(theme => line == "[{theme.name}]") else panic("an unknown theme")
 }
 
-pub fn forms(kind: Str, entry: Str) -> List<(Text, Part)> {
-  (base, irregular) = entry.cut('/')
-  with_s: Text = if irregular is some(form) { form } else { add_s(base) }
-  if kind == "noun" { return [(base, :noun(:singular)), (with_s, :noun(:plural))] }
-  if Pattern.from_name(kind) is some(pattern) {
-    return [(base, :verb(pattern, :sleep)), (with_s, :verb(pattern, :sleeps))]
+// Returns the word itself, and then its form in -s if it's a singular noun or a plain verb. That's
+// a regular one, unless it's given.
+pub fn forms(base: Str, part: Part, with_s: Str?) -> List<(Text, Part)> {
+  part_with_s: Part = match part {
+    :noun(:singular) => :noun(:plural)
+    :verb(pattern, :sleep) => :verb(pattern, :sleeps)
+    else => return [(base, part)]
   }
 
-  [(base, uninflected(kind) else panic("an unknown kind of word"))]
+  [(base, part), (if with_s is some(given) { given } else { add_s(base) }, part_with_s)]
 }
 
 fn add_s(base: Str) -> Text {
@@ -143,7 +148,8 @@ fn add_s(base: Str) -> Text {
   "{base}s"
 }
 
-table uninflected(kind: Str) -> Part? {
+// What the label at the start of a line of lexicon.txt means.
+table part_for(label: Str) -> Part? {
   "the"               => :determiner(:the)
   "a"                 => :determiner(:a)
   "an"                => :determiner(:an)
@@ -158,6 +164,8 @@ table uninflected(kind: Str) -> Part? {
   "are"               => :verb(:linking, :are)
   "was"               => :verb(:linking, :was)
   "be"                => :verb(:linking, :be)
+  "intransitive"      => :verb(:intransitive, :sleep)
+  "transitive"        => :verb(:transitive, :sleep)
   "intransitive-past" => :verb(:intransitive, :slept)
   "transitive-past"   => :verb(:transitive, :slept)
   "modal"             => :modal
@@ -167,6 +175,7 @@ table uninflected(kind: Str) -> Part? {
   "cry"               => :cry
   "adverb"            => :adverb
   "name"              => :name
+  "noun"              => :noun(:singular)
   "mass"              => :noun(:mass)
   "adjective"         => :adjective
   "attributive"       => :attributive
