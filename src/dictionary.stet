@@ -2,6 +2,7 @@
 import json { Json }
 import ./entry { Entry }
 import ./lexicon { Word }
+import ./vocabulary
 
 const max_entries = 200
 
@@ -61,4 +62,6 @@ pub fn Dictionary.forget(edit self, word: Str) -> List<Entry> {
   struck
 }
 
-pub fn Dictionary.words(self) -> List<Word> { @entries.flat_map(entry => entry.words()) }
+pub fn Dictionary.words(self) -> List<Word> {
+  @entries.flat_map(entry => vocabulary.taught_by(entry))
+}

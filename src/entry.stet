@@ -1,6 +1,6 @@
-// One entry of our own dictionary: how it's written, and the words that it gives him.
+// One entry of our own dictionary, and how it's written. vocabulary.stet turns it into his words.
 import ./grammar { Part, Sound }
-import ./lexicon { Theme, Word }
+import ./lexicon { Theme }
 
 // The kinds of word that can be taught, each with the part of speech of an entry's own word.
 pub table Kind | part: Part                   | takes_article: Bool | has_form_in_s: Bool {
@@ -54,20 +54,4 @@ pub fn Entry.text(self) -> Text {
   parts.push(if @with_s is some(form) { "{@word}/{form}" } else { @word })
   if @theme is some(theme) { parts.push(theme.name) }
   parts.join(" ")
-}
-
-pub fn Entry.words(self) -> List<Word> {
-  forms = lexicon.forms(@word, @kind.part, @with_s)
-  theme = @theme else own_theme(@word, @kind.part)
-  forms.map(((spelling, part)) => {
-    Word { spelling, part, theme, said: @article?.sound, is_theme_given: @theme is not none }
-  })
-}
-
-// Returns the theme of his own word of this kind. To whoever teaches it, "indoor" is an adjective.
-fn own_theme(spelling: Str, part: Part) -> Theme? {
-  lexicon.words.first_where(own => {
-    own.spelling == spelling
-      and (own.part == part or (own.part is :attributive and part is :adjective))
-  })?.theme
 }

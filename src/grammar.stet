@@ -36,15 +36,6 @@ pub type Part =
   | cry
   | stop
 
-// Returns the same part for all the forms of one kind of word. To whoever teaches it, "indoor" is
-// an adjective.
-pub table kind_of(part: Part) -> Part {
-  :noun(:plural)    => :noun(:singular)
-  :verb(pattern, _) => :verb(pattern, :sleep)
-  :attributive      => :adjective
-  else              => part
-}
-
 pub type Role = opening | subject | object
 
 // A phrase that's waiting for its noun.

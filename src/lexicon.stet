@@ -18,7 +18,7 @@ pub data Word {
   part: Part,
   theme: Theme?,
   said: Sound? = none,           // the sound that the word begins with, if someone has told him
-  is_theme_given: Bool = false,  // by whoever taught it, and not taken from a word of his
+  is_theme_given: Bool = false,  // by whoever taught it, as vocabulary.stet explains
 } where spelling.size > 0 and every letter in spelling.bytes { letter is 'a'..='z' }
 
 // Unless he's told, he goes by spelling, so lexicon.txt has to leave out "hour" and "ewe".
@@ -42,61 +42,6 @@ pub fn Word.is_sought(self, themes: [Theme]) -> Bool {
 
 const source: [u8] = embed "lexicon.txt"
 pub const words: List<Word> = parse(source.utf8() else panic("the vocabulary isn't UTF-8"))
-
-// Returns his own words and then the taught ones, each with the theme that it counts toward.
-pub fn vocabulary(taught: [Word]) -> List<Word> {
-  // Nothing but a theme is changed.
-  claim result.size == words.size + taught.size
-  claim every at, listed in words + taught {
-    result[at] == Word { ..listed, theme: result[at].theme }
-  }
-
-  // A theme that's been given wins over his, and any other word keeps the one that it has.
-  claim every at, listed in words + taught {
-    if any mine in taught { mine.overrules(listed) } {
-      any mine in taught { mine.overrules(listed) and result[at].theme == mine.theme }
-    } else {
-      result[at].theme == listed.theme
-    }
-  }
-
-  given = given_themes(taught)
-  if given.is_empty() { return words + taught }
-  words.map(word => word.deferring_to(given)) + taught.map(word => word.deferring_to(given))
-}
-
-type GivenThemes = Map<(Text, Part), Theme?>
-
-fn given_themes(taught: [Word]) -> GivenThemes {
-  claim every mine in taught {
-    if mine.is_theme_given { result.has(mine.key()) }
-  }
-
-  claim every key, theme in result {
-    any mine in taught {
-      mine.is_theme_given and mine.key() == key and mine.theme == theme
-    }
-  }
-
-  Map.of(taught.filter(word => word.is_theme_given), word => (word.key(), word.theme))
-}
-
-fn Word.deferring_to(self, given: GivenThemes) -> Word {
-  if not @is_theme_given and given.get(@key()) is some(theme) {
-    Word { ..self, theme }
-  } else {
-    self
-  }
-}
-
-spec fn Word.overrules(self, other: Word) -> Bool {
-  @is_theme_given
-    and not other.is_theme_given
-    and @spelling == other.spelling
-    and grammar.kind_of(@part) == grammar.kind_of(other.part)
-}
-
-fn Word.key(self) -> (Text, Part) { (@spelling, grammar.kind_of(@part)) }
 
 pub fn parse(text: Str) -> List<Word> {
   var found = List<Word>(), theme: Theme? = none

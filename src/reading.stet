@@ -2,6 +2,7 @@
 import ./grammar { State }
 import ./lexicon { Word }
 import ./marks { Mark, Stroke }
+import ./vocabulary
 
 // What a stretch of the line is taken for. A stop is the poet's own punctuation.
 pub type Sense = word(Word) | stop | space | noise
@@ -39,7 +40,7 @@ pub spec fn Reading.keeps_to(self, taught: [Word]) -> Bool {
 }
 
 pub spec fn Sense.keeps_to(self, taught: [Word]) -> Bool {
-  if self is :word(word) { lexicon.vocabulary(taught).has(word) } else { true }
+  if self is :word(word) { vocabulary.all(taught).has(word) } else { true }
 }
 
 pub spec fn is_stop(typed: Char) -> Bool { typed is '.' | ',' | ';' | ':' | '!' | '?' }

@@ -4,6 +4,7 @@ import ./grammar { Part, Sound, State }
 import ./lexicon { Theme, Word }
 import ./marks { Stroke }
 import ./reading { Division, Reading, Sense }
+import ./vocabulary
 
 // Of the cheapest readings, returns one with the fewest words, and then the most taught ones.
 pub fn nearest(line: [Char], taught: [Word] = []) -> Reading { favoring(line, [], 0, taught) }
@@ -18,7 +19,7 @@ pub fn favoring(line: [Char], themes: [Theme], pull: Int, taught: [Word] = []) -
 
   var search = Search.new(line.size, themes, pull, taught)
   for at, stroke in marks.strokes(line) {
-    invariant search.typed == line[..at] and search.words == lexicon.vocabulary(taught)
+    invariant search.typed == line[..at] and search.words == vocabulary.all(taught)
 
     search.advance(stroke)
   }
@@ -64,9 +65,9 @@ fn reachable_states() -> List<State> {
 
 fn position_of(state: State) -> Size { states.find(state) else panic("every state is listed") }
 
-fn find_routes(vocabulary: [Word], first: Size) -> List<Route> {
+fn find_routes(listed: [Word], first: Size) -> List<Route> {
   var found = List<Route>()
-  for (part, sound), words in words_by_kind(vocabulary, first) {
+  for (part, sound), words in words_by_kind(listed, first) {
     var by_target = Map<Size, List<Size>>()
     for source, state in states {
       next = state.after(part, sound) else continue
@@ -136,13 +137,13 @@ type Search {
   }
 
 fn Search.new(line_size: Size, themes: [Theme], pull: Int, taught: [Word]) -> Search {
-  claim result.typed.is_empty() and result.words == lexicon.vocabulary(taught)
+  claim result.typed.is_empty() and result.words == vocabulary.all(taught)
 
   // One liberty outweighs all the words that the line could hold.
   claim result.scale > line_size
 
   scale = line_size + 1
-  words = lexicon.vocabulary(taught)
+  words = vocabulary.all(taught)
   routes = own_routes + find_routes(taught, first: lexicon.words.size)
   word_scores = words.map(word => if word.is_sought(themes) { -pull * scale } else { 1 })
 

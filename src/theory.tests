@@ -3,6 +3,7 @@ import ./dictionary { Dictionary }
 import ./entry { Article, Entry, Kind }
 import ./grammar { Part }
 import ./mashing { family_words, garble, mash, pages_on }
+import ./vocabulary
 
 test "a theory tips a close reading" {
   verdict = judge("asdfghjkl;".char_list(), [:hunt])
@@ -101,7 +102,8 @@ test "with any taught words, he bends no further, and names what he bent toward"
   expect confession.contains("with {theme.topic}") == words.any(word => word.theme == theme)
 }
 
-// The kind that I'd give to teach him a word like this.
+// The kind that I'd give to teach him a word like this. It checks the table in vocabulary.stet, so
+// the two have to stay apart.
 table kind_of(part: Part) -> Kind? {
   :noun(:mass)               => :mass
   :noun(_)                   => :noun
@@ -160,11 +162,12 @@ test "whatever he's looking for, a word counts toward my theme, and otherwise ke
     mine = dictionary.entries.filter(given => {
       given.theme is not none
         and kind_of(word.part) == given.kind
-        and given.words().any(form => form.spelling == word.spelling)
+        and vocabulary.taught_by(given).any(form => form.spelling == word.spelling)
     })
 
     if mine.is_empty() {
-      expect lexicon.words.has(word) or dictionary.entries.any(known => known.words().has(word))
+      expect lexicon.words.has(word)
+        or dictionary.entries.any(known => vocabulary.taught_by(known).has(word))
     } else {
       expect mine.any(given => given.theme == word.theme)
     }
