@@ -7,8 +7,10 @@ pub type Action =
   | echo(List<u8>)  // Show this, and wait for the next key.
   | submit(List<u8>)
   | leave
-  | interrupt
-  | suspend
+  | control(JobControl)
+
+// What Ctrl-C or Ctrl-\ asks for, and what Ctrl-Z does.
+pub type JobControl = interrupt | suspend
 
 const ctrl_c = 3
 const ctrl_d = 4
@@ -33,7 +35,7 @@ pub fn Draft.press(edit self, key: u8) -> Action {
   claim if result is :submit(line) { line == old @typed and @typed.is_empty() }
 
   // Ctrl-Z suspends the session, and leaves the line as it was.
-  claim if key == 26 { result is :suspend and @typed == old @typed }
+  claim if key == 26 { result is :control(:suspend) and @typed == old @typed }
 
   // Backspace takes back the UTF-8 character that ends the line, or one byte if there's none.
   claim if key is 8 | 127 {
@@ -47,7 +49,7 @@ pub fn Draft.press(edit self, key: u8) -> Action {
     }
   }
 
-  if job_control(key) is some(action) { return action }
+  if job_control(key) is some(control) { return :control(control) }
   match key {
     '\r' | '\n' => :submit(replace(edit @typed, []))
     draft.ctrl_d | draft.early_ctrl_d if @typed.is_empty() => :leave
@@ -63,7 +65,7 @@ pub fn Draft.press(edit self, key: u8) -> Action {
 }
 
 // These keys act on the session, whatever the line holds.
-pub fn job_control(key: u8) -> Action? {
+pub fn job_control(key: u8) -> JobControl? {
   match key {
     draft.ctrl_c | draft.ctrl_backslash => :interrupt
     draft.ctrl_z => :suspend

@@ -20,19 +20,22 @@ pub type Tty {
 
 // Runs `f` with each key arriving as it's typed, unedited and unseen. A signal to stop cancels `f`,
 // and then ends the program. If `f` fails or is killed, the runtime restores the terminal.
-pub fn with_raw_keys<E>(f: fn(edit Tty) fails E) {
-  (_, signal) = sockets.until_signal([:term, :int, :hup, :quit], 1s, () => {
-    sockets.receive_signals([:cont], resumptions => {
+pub fn with_raw_keys<R: Owned, E>(f: fn(edit Tty) -> R fails E) -> R {
+  (outcome, signal) = sockets.until_signal([:term, :int, :hup, :quit], 1s, () => {
+    outcome = sockets.receive_signals([:cont], resumptions => {
       var tty = take_keys(resumptions)
       listener = copy tty
-      tasks.cancel_when(() => f(edit tty), () => listener.listen())
+      outcome = tasks.cancel_when(() => f(edit tty), () => listener.listen())
       as_cleanup(() => tty.end_row())
+      outcome
     })
 
     _ = Terminal.set_input_mode(:normal)  // This fails if the terminal has closed.
+    outcome
   })
 
   if signal is some(kind) { Signals.exit_with_signal(kind) }
+  outcome
 }
 
 fn take_keys(resumptions: SignalQueue) -> Tty {
@@ -80,7 +83,7 @@ fn Tty.notice_resumption(self, wait: Duration) -> Bool {
   true
 }
 
-// Waits for a key or a resumption. Returns none if the input or the session has ended.
+// Waits for a key, a resumption or the end of the input. Returns none if a signal cancels the wait.
 pub fn next_event() -> Event? {
   :ok(event) = typeahead.arrived.wait_for_item(() => Typeahead.next()) else return none
   event
@@ -105,9 +108,12 @@ pub fn Tty.suspend(edit self) {
 
 // Makes the keys raw again, unless they still are. To do so, it waits to be in the foreground.
 fn Tty.take_back(self) {
-  // A session that's killed in the background fails here, where setting the raw modes would only
-  // stop it again. This also tells the runtime that there's a mode to undo. With :raw, tee could be
-  // caught printing.
+  // :no_echo isn't wanted for itself, and is replaced below. The point is to make one change
+  // through `Terminal` before `Exec.set_modes`, for two reasons:
+  // - The runtime then knows that the mode has changed, and restores it if he fails or is killed.
+  // - After `kill %1`, which resumes him in the background, this call fails and lets him end.
+  //   `Exec.set_modes` would only get him stopped again.
+  // :raw would do both, but a row that tee printed in that moment wouldn't return to the margin.
   if not @is_raw() { set_mode(:no_echo) }
 
   _ = @resumptions.next(wait: 0s)  // This call does for all the resumptions so far.

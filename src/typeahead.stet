@@ -1,7 +1,7 @@
 // What has happened at the terminal that the session hasn't yet acted on.
 import io
 import tasks
-import ./draft
+import ./draft { JobControl }
 
 pub type Event =
   | key(u8)
@@ -38,11 +38,11 @@ pub fn Backlog.next(edit self) -> Event? {
 }
 
 // Takes out the first key that ends or suspends the session, and leaves the others in order.
-pub fn Backlog.next_urgent(edit self) -> draft.Action? {
+pub fn Backlog.next_urgent(edit self) -> JobControl? {
   for at, key in @keys {
-    if draft.job_control(key) is some(action) {
+    if draft.job_control(key) is some(control) {
       _ = @keys.remove(at)
-      return action
+      return control
     }
   }
 
