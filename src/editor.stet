@@ -2,8 +2,8 @@
 import ./career
 import ./collection { Collection }
 import ./entry { Entry }
-import ./footnotes
 import ./lexicon { Theme, Word }
+import ./notation
 import ./page { Page, paragraph }
 import ./reading { Reading }
 import ./search
@@ -250,7 +250,7 @@ pub fn read(works: Collection, number: Int, wanted_edition: Int?) -> List<Text> 
 
 pub fn original(works: Collection, number: Int) -> List<Text> {
   poem = works.page(number, works.edition) else return no_such_poem(number, works.edition)
-  [footnotes.quote_in_full(poem.original())]
+  [notation.quote_in_full(poem.original())]
 }
 
 fn no_such_poem(number: Int, edition: Int) -> List<Text> {
