@@ -7,20 +7,33 @@ import ./reading { Reading }
 // A footnote that was published before he counted held keys is saved without `counts_runs`.
 pub data Footnote { word: Text, source: Text, defense: Text, counts_runs: Bool = false }
 
-// Returns the quotation that heads the footnote. Earlier releases spelled out every run, and some
-// left hidden characters bare, as the defense then shows. Such a page is still printed as it was
-// published.
+// A heading isn't saved, and has to be printed as it was published. So it has one of three styles,
+// by the release that wrote the page.
+type Style =
+  // Every new page counts its long runs, as in ‹j×12›.
+  | counted
+  // A page from before he counted spells them out.
+  | in_full
+  // A page from the earliest releases also leaves these hidden characters bare, without a number.
+  | partly_bare(Set<Char>)
+
+fn Footnote.style(self) -> Style {
+  if @counts_runs { return :counted }
+
+  // No flag marks the earliest pages, but a saved defense quotes in the same style as its heading.
+  bare = Set.of(@defense.char_list().filter(notation.is_hidden))
+  if bare.is_empty() { :in_full } else { :partly_bare(bare) }
+}
+
+// Returns the quotation that heads the footnote.
 pub fn Footnote.heading(self) -> Text {
   claim if @counts_runs { result == quotation(@source.char_list()) }
 
-  if @counts_runs { return quote(@source) }
-
-  var quoted = notation.quote_in_full(@source)
-  for symbol in Set.of(@defense.char_list().filter(notation.is_hidden)) {
-    quoted = quoted.replace(notation.by_number(symbol), "{symbol}")
+  match @style() {
+    :counted => quote(@source)
+    :in_full => notation.quote_in_full(@source)
+    :partly_bare(bare) => notation.quote_leaving_bare(@source, bare)
   }
-
-  quoted
 }
 
 // A word with all that follows it, up to the next. The first also has whatever came before it.

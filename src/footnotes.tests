@@ -38,3 +38,12 @@ test "a correction isn't passed off as nearer than it is" {
 test "a defense quotes a character that can't be seen by its number" {
   expect notes_on("mi\u{200b}lk")[0].defense.starts_with("I reject ‹⟨U+200B⟩›, ")
 }
+
+test "a heading has the style that its page was published in" {
+  held = "j".repeat(10)
+  note = Footnote { word: "", source: "{held}\u{200b}\u{a0}", defense: "I reject ‹⟨U+200B⟩›." }
+  expect Footnote { ..note, counts_runs: true }.heading() == "‹j×10⟨U+200B⟩⟨U+00A0⟩›"
+  expect note.heading() == "‹{held}⟨U+200B⟩⟨U+00A0⟩›"
+  expect Footnote { ..note, defense: "I reject ‹\u{200b}›." }.heading()
+    == "‹{held}\u{200b}⟨U+00A0⟩›"
+}

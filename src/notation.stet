@@ -10,6 +10,16 @@ pub fn quote_in_full(typed: Str) -> Text {
   quoted + "›"
 }
 
+// Quotes in full, but writes these characters as they are, even if they can't be seen.
+pub fn quote_leaving_bare(typed: Str, bare: Set<Char>) -> Text {
+  var quoted = "‹"
+  for symbol in typed.chars {
+    quoted.add(if bare.has(symbol) { "{symbol}" } else { show(symbol) })
+  }
+
+  quoted + "›"
+}
+
 const shortest_counted_run = 10
 
 // Puts typed text between ‹ and ›, as a footnote does, with each long run counted.
@@ -62,7 +72,7 @@ pub fn is_hidden(symbol: Char) -> Bool {
     or (symbol.is_space() and symbol != ' ')
 }
 
-pub fn by_number(symbol: Char) -> Text { "⟨U+{Int(symbol).hex(4).upper_ascii()}⟩" }
+fn by_number(symbol: Char) -> Text { "⟨U+{Int(symbol).hex(4).upper_ascii()}⟩" }
 
 pub spec fn quotation(typed: [Char]) -> [u8] {
   "‹" + written(typed.chunks_by(symbol => symbol)) + "›"
