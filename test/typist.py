@@ -1,8 +1,19 @@
 # Helpers for the scripts that type at the built program, $PROGRAM, through a real terminal.
-import fcntl, json, os, select, signal, subprocess, termios, time
+import fcntl, functools, json, os, pathlib, select, signal, subprocess, tempfile, termios, time
 
-PROGRAM = os.environ["PROGRAM"]
+PROGRAM = os.path.abspath(os.environ["PROGRAM"])
 END_OF_GREETING = "as Ctrl-D does"
+
+# Each case of a scenario has a folder to itself, so these names do for all of them.
+WORKS, LOG = "works.json", pathlib.Path("session.log")
+
+# Where his output goes, as it's written in a shell. A job is only watched on the screen.
+SCREEN, TEE, FILE = "", f"| tee {LOG}", f"> {LOG}"
+ON_SCREEN = [SCREEN, TEE]
+OUTPUTS = [*ON_SCREEN, FILE]
+
+# A kitten lies on a key for three minutes, and then finishes the line. It's too long for a terminal to edit.
+LONG_LINE = "the cat sleep" + "s" * 5400 + " on me"
 
 
 class Terminal:
@@ -22,7 +33,7 @@ class Terminal:
     def start(self, command, output=None, is_controlling=True):
         self.process = subprocess.Popen(
             command, stdin=self.device, stdout=output or self.device, stderr=self.device,
-            env={**os.environ, "PS1": "ready> ", "ENV": ""}, start_new_session=True,
+            env={**os.environ, "PROGRAM": PROGRAM, "PS1": "ready> ", "ENV": ""}, start_new_session=True,
             preexec_fn=lambda: is_controlling and fcntl.ioctl(0, termios.TIOCSCTTY, 0))
         os.close(self.device)
 
@@ -65,6 +76,12 @@ class Terminal:
         assert self.shown.count(b"\n") == self.shown.count(b"\r\n"), f"off the margin: {self.shown[-600:]}"
         assert termios.tcgetattr(self.terminal) == self.first_modes, "the terminal's modes have changed"
 
+    def expect_published(self, lines):
+        pages = [work["printings"][0]["page"] for work in json.load(open(WORKS))["works"]]
+        published = ["".join(note["source"] for note in page["footnotes"]) for page in pages]
+        assert published == lines, f"typed {[*map(len, lines)]}, got {[*map(len, published)]}"
+        self.expect_tidy()
+
 
 def wait_for(complaint, condition):
     deadline = time.monotonic() + 30
@@ -73,31 +90,69 @@ def wait_for(complaint, condition):
         time.sleep(0.01)
 
 
-def manuscripts(file):
-    pages = [work["printings"][0]["page"] for work in json.load(open(file))["works"]]
-    return ["".join(note["source"] for note in page["footnotes"]) for page in pages]
-
-
-# A session that's run as a job of bash, which takes the terminal back whenever the job stops.
-class Job(Terminal):
-    def __init__(self, name, pipeline):
+# A session that has the terminal to itself, with no shell to tidy up after it.
+class Session(Terminal):
+    def __init__(self, output, is_controlling=True):
         super().__init__()
-        self.name = name + ("-tee" if pipeline else "")
-        self.file, self.log = f"{self.name}.json", f"{self.name}.log"
-        self.command = f'"$PROGRAM" {self.file} {pipeline.format(log=self.log)}'
-        self.start(["env", "TERM=dumb", "HISTFILE=", "bash", "--norc", "-i"])
+        self.output = output
+        if output == SCREEN:
+            self.start([PROGRAM, WORKS], None, is_controlling)
+        else:
+            with self.open_log() as log:
+                self.start([PROGRAM, WORKS], log, is_controlling)
+        self.type("", until=END_OF_GREETING, watched=self.printed)
+
+    def open_log(self):
+        if self.output == FILE:
+            return LOG.open("wb")
+        return subprocess.Popen(["tee", LOG], stdin=subprocess.PIPE, stdout=self.device).stdin
+
+    def printed(self):
+        return LOG.read_bytes() if self.output == FILE else self.shown
+
+    # A log also has to have just what he'd say to these lines with no terminal.
+    def expect_published(self, lines):
+        super().expect_published(lines)
+        if self.output != SCREEN:
+            answers = answers_to("\n".join(["/help", *lines]))
+            assert LOG.read_bytes() == b"THE KITTEN'S COLLECTED WORKS\n\n" + answers
+
+
+@functools.cache
+def answers_to(piped):
+    return subprocess.check_output([PROGRAM], input=piped.encode(), cwd=tempfile.mkdtemp(dir="."))
+
+
+# Runs sessions as jobs of /bin/sh, which may leave the terminal as it is when a job stops.
+class Shell(Terminal):
+    command = ["/bin/sh", "-i"]
+
+    def __init__(self, output):
+        super().__init__()
+        self.output = output
+        self.start(self.command)
         self.type("", until="ready> ")
 
     def begin(self):
-        self.type(self.command + "\r", until=END_OF_GREETING)
+        self.type(f'"$PROGRAM" {WORKS} {self.output}\r', until=END_OF_GREETING)
         self.group, self.his_modes = os.tcgetpgrp(self.terminal), termios.tcgetattr(self.terminal)
 
     def stop(self, kind):
         os.killpg(self.group, kind)
         self.type_nothing_until("ready> ")
 
+    # Kills the stopped job without bringing it back, and leaves. Each command ends with the key `enter`.
+    def kill_and_leave(self, enter):
+        self.type(f'kill %1; bg; wait %1; echo "status $?"{enter}', until=f"status {128 + signal.SIGTERM}")
+        assert self.type(f"exit{enter}") == 0
+
+
+# Runs them as jobs of bash, which takes the terminal back whenever a job stops.
+class Bash(Shell):
+    command = ["env", "TERM=dumb", "HISTFILE=", "bash", "--norc", "-i"]
+
     def resume(self):
-        self.type("fg\r", until=self.file)
+        self.type("fg\r", until=WORKS)
         wait_for("he didn't take the terminal back", lambda: termios.tcgetattr(self.terminal) == self.his_modes)
 
     # Lets a stopped job go on in the background, until it stops again for want of the terminal.
@@ -107,9 +162,4 @@ class Job(Terminal):
     # Leaves bash, and expects that just these lines were published.
     def finish(self, lines):
         assert self.type("exit 0\r") == 0
-        published = manuscripts(self.file)
-        assert published == lines, f"{self.name}: typed {[*map(len, lines)]}, got {[*map(len, published)]}"
-        self.expect_tidy()
-
-
-PIPELINES = ["", "| tee {log}"]
+        self.expect_published(lines)
