@@ -1,9 +1,8 @@
-// What the editor does to the collection, and what he says about it.
+// The changes that the editor makes to the collection, and the rules that each is proved to keep.
 import ./career
 import ./collection { Collection }
 import ./entry { Entry }
 import ./lexicon { Theme, Word }
-import ./notation
 import ./page { Page, paragraph }
 import ./reading { Reading }
 import ./search
@@ -202,57 +201,4 @@ pub fn forget(edit works: Collection, word: Str) -> List<Text> {
   struck = works.forget(word)
   if struck.is_empty() { return ["You never taught me that word."] }
   struck.map(entry => "Struck from my dictionary: {entry.text()}")
-}
-
-pub fn taught_words(works: Collection) -> List<Text> {
-  entries = works.dictionary.entries
-  if entries.is_empty() { return ["You have taught me nothing."] }
-  entries.map(entry => entry.text())
-}
-
-pub fn essay(works: Collection) -> List<Text> {
-  var lines: List<Text> = ["The Poet's Career"]
-  for point in career.argument(works.pages()) {
-    lines.push("")
-    lines += paragraph(point)
-  }
-
-  lines
-}
-
-pub fn contents(works: Collection) -> List<Text> {
-  pages = works.pages()
-  if pages.is_empty() { return ["Nothing has been published. The world waits."] }
-  var lines: List<Text> = ["The Collected Works, edition {works.edition}"]
-  periods = career.periods(pages)
-  for at, poem in pages {
-    if periods.first_where(period => period.start == at) is some(period) {
-      lines += ["", "From {period.name()}"]
-    } else if at == 0 {
-      lines += ["", "Juvenilia"]
-    }
-
-    lines.push("{"{at + 1}".pad_start(3)}. {poem.title}")
-  }
-
-  lines
-}
-
-pub fn read(works: Collection, number: Int, wanted_edition: Int?) -> List<Text> {
-  claim if works.page(number, wanted_edition else works.edition) is some(poem) {
-    result == poem.lines(number)
-  }
-
-  edition = wanted_edition else works.edition
-  poem = works.page(number, edition) else return no_such_poem(number, edition)
-  poem.lines(number)
-}
-
-pub fn original(works: Collection, number: Int) -> List<Text> {
-  poem = works.page(number, works.edition) else return no_such_poem(number, works.edition)
-  [notation.quote_in_full(poem.original())]
-}
-
-fn no_such_poem(number: Int, edition: Int) -> List<Text> {
-  ["There is no No. {number} in edition {edition}."]
 }

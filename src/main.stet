@@ -8,6 +8,7 @@ import system
 import ./collection { Collection }
 import ./dialogue
 import ./editor
+import ./reports
 import ./request
 import ./shelf
 
@@ -37,13 +38,13 @@ fn answer(path: Path, typed: [u8], wait: Duration) -> List<Text>? {
     :quit => none
     :help => [request.help]
     :publish => shelf.change(path, wait, (edit works) => editor.publish(edit works, line))
-    :contents => editor.contents(shelf.load(path))
-    :career => editor.essay(shelf.load(path))
+    :contents => reports.contents(shelf.load(path))
+    :career => reports.essay(shelf.load(path))
     :revise => shelf.change(path, wait, editor.revise)
-    :read(number, edition) => editor.read(shelf.load(path), number, edition)
-    :original(number) => editor.original(shelf.load(path), number)
+    :read(number, edition) => reports.read(shelf.load(path), number, edition)
+    :original(number) => reports.original(shelf.load(path), number)
     :teach(entry) => shelf.change(path, wait, (edit works) => editor.teach(edit works, entry))
-    :words => editor.taught_words(shelf.load(path))
+    :words => reports.taught_words(shelf.load(path))
     :forget(word) => shelf.change(path, wait, (edit works) => editor.forget(edit works, word))
   }
 }
