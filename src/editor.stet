@@ -1,10 +1,10 @@
 // The changes that the editor makes to the collection, and the rules that each is proved to keep.
-import ./career
 import ./collection { Collection }
 import ./entry { Entry }
 import ./lexicon { Theme, Word }
-import ./page { Page, paragraph }
+import ./page { Page }
 import ./reading { Reading }
+import ./reports
 import ./search
 import ./theory
 
@@ -86,15 +86,7 @@ pub fn publish(edit works: Collection, manuscript: Str) -> List<Text> {
   earlier = works.pages()
   poem = edit_poem(manuscript, theory.expected_themes(earlier), works.dictionary.words())
   works.publish(poem)
-
-  var lines = poem.lines(earlier.size + 1)
-  if career.periods(works.pages()).get(career.periods(earlier).size) is some(period) {
-    news = "I now see that No. {period.start + 1} opened {period.name()}."
-    lines.push("")
-    lines += paragraph("{news} Type /career for my argument.")
-  }
-
-  lines
+  poem.lines(earlier.size + 1) + reports.new_period(earlier, works.pages())
 }
 
 // Reads every manuscript again, and issues a new edition unless the verses are those of one that
@@ -131,9 +123,26 @@ pub fn revise(edit works: Collection) -> List<Text> {
   claim works.edition == old works.edition + if works.present() == earlier { 0 } else { 1 }
 
   former = works.pages()
+  pages = reread_all(former, works.dictionary.words())
+  if works.has_stood(pages) { return ["I stand by every word of edition {works.edition}."] }
+  works.reissue(pages)
+  reports.new_edition(works.edition, former, pages)
+}
+
+// Returns the pages that a new edition would have. A page whose verse is the same stays as it was.
+fn reread_all(former: [Page], taught: [Word]) -> List<Page> {
+  claim result.size == former.size
+  claim every at, was in former {
+    reread = edit_poem(was.original(), theory.in_hindsight(former)[at], taught)
+    result[at] == if reread.verse == was.verse { was } else { reread }
+  }
+
+  claim every at, now in result {
+    now == former[at] or is_fair_revision(now, former[at], taught)
+  }
+
   themes = theory.in_hindsight(former)
-  taught = works.dictionary.words()
-  var pages = copy former, changes = List<Text>()
+  var pages = copy former
   for at, was in former {
     invariant every done, poem in pages {
       poem == former[done] or is_fair_revision(poem, former[done], taught)
@@ -146,17 +155,10 @@ pub fn revise(edit works: Collection) -> List<Text> {
     }
 
     now = edit_poem(was.original(), themes[at], taught)
-    if now.verse == was.verse { continue }
-    changes += ["", "No. {at + 1}. {now.title}"]
-    changes += paragraph("was: {was.verse.join(" / ")}", indent: "    ")
-    changes += paragraph("now: {now.verse.join(" / ")}", indent: "    ")
-    pages[at] = now
+    if now.verse != was.verse { pages[at] = now }
   }
 
-  if works.has_stood(pages) { return ["I stand by every word of edition {works.edition}."] }
-  works.reissue(pages)
-  paragraph("Edition {works.edition}, purged of the errors of my predecessor, who was myself.")
-    + changes
+  pages
 }
 
 // No page of any edition differs, and so nor does the career, which he works out from the pages.

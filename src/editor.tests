@@ -1,4 +1,5 @@
 import json
+import ./career
 import ./entry
 import ./mashing { mash }
 

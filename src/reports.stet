@@ -2,7 +2,29 @@
 import ./career
 import ./collection { Collection }
 import ./notation
-import ./page { paragraph }
+import ./page { Page, paragraph }
+
+// Returns the rows that follow a new poem if it has opened a period, and otherwise no rows.
+pub fn new_period(before: [Page], after: [Page]) -> List<Text> {
+  period = career.periods(after).get(career.periods(before).size) else return []
+  news = "I now see that No. {period.start + 1} opened {period.name()}."
+  [""] + paragraph("{news} Type /career for my argument.")
+}
+
+// Announces an edition, and lists each verse that it changed.
+pub fn new_edition(edition: Int, before: [Page], after: [Page]) -> List<Text> {
+  var lines =
+    paragraph("Edition {edition}, purged of the errors of my predecessor, who was myself.")
+  for at, was in before {
+    now = after[at]
+    if now.verse == was.verse { continue }
+    lines += ["", "No. {at + 1}. {now.title}"]
+    lines += paragraph("was: {was.verse.join(" / ")}", indent: "    ")
+    lines += paragraph("now: {now.verse.join(" / ")}", indent: "    ")
+  }
+
+  lines
+}
 
 pub fn taught_words(works: Collection) -> List<Text> {
   entries = works.dictionary.entries
