@@ -128,7 +128,7 @@ pub fn Collection.has_stood(self, pages: [Page]) -> Bool {
 
 // Adds a poem to the present edition.
 pub fn Collection.publish(edit self, take page: Page) {
-  require page.has_manuscript()
+  proved require page.has_manuscript()
   claim @edition == old @edition and @page(old @works.size + 1, @edition) == old page
   claim @present() == (old self).present() + [old page]
 

@@ -45,6 +45,7 @@ spec fn keeps_editions(now: Collection, was: Collection) -> Bool {
 fn edit_poem(manuscript: Str, themes: [Theme], taught: [Word]) -> Page {
   // The footnotes give back exactly what was typed.
   claim result.original() == manuscript
+  claim result.has_manuscript()
   claim result.tally.total() == manuscript.char_list().size
   claim is_faithful(result, manuscript.char_list(), taught)
   claim bends_little(result, search.nearest(manuscript.char_list(), taught))
