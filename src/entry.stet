@@ -1,17 +1,17 @@
 // One entry of our own dictionary, and how it's written. vocabulary.stet turns it into his words.
-import ./grammar { Part, Sound }
+import ./grammar { Sound }
 import ./lexicon { Theme }
 
-// The kinds of word that can be taught, each with the part of speech of an entry's own word.
-pub table Kind | part: Part                   | takes_article: Bool | has_form_in_s: Bool {
-  name         | :name                        | false               | false
-  noun         | :noun(:singular)             | true                | true
-  mass         | :noun(:mass)                 | false               | false
-  adjective    | :adjective                   | true                | false
-  verb         | :verb(:intransitive, :sleep) | false               | true
-  transitive   | :verb(:transitive, :sleep)   | false               | true
-  adverb       | :adverb                      | false               | false
-  cry          | :cry                         | false               | false
+// The kinds of word that can be taught.
+pub table Kind | takes_article: Bool | has_form_in_s: Bool {
+  name         | false               | false
+  noun         | true                | true
+  mass         | false               | false
+  adjective    | true                | false
+  verb         | false               | true
+  transitive   | false               | true
+  adverb       | false               | false
+  cry          | false               | false
 }
 
 pub table Article | sound: Sound {

@@ -12,7 +12,20 @@ import ./entry { Entry, Kind }
 import ./grammar { Part }
 import ./lexicon { Theme, Word }
 
-// The kind that I'd name to teach him a word like this, whichever of its forms it's in.
+// The part of speech that an entry of this kind gives its word.
+table part_of(kind: Kind) -> Part {
+  :name       => :name
+  :mass       => :noun(:mass)
+  :noun       => :noun(:singular)
+  :adjective  => :adjective
+  :verb       => :verb(:intransitive, :sleep)
+  :transitive => :verb(:transitive, :sleep)
+  :adverb     => :adverb
+  :cry        => :cry
+}
+
+// The kind that I'd name to teach him a word like this, whichever of its forms it's in. To whoever
+// teaches it, "indoor" is an adjective.
 table kind_of(part: Part) -> Kind? {
   :name                      => :name
   :noun(:mass)               => :mass
@@ -29,7 +42,7 @@ table kind_of(part: Part) -> Kind? {
 pub fn taught_by(entry: Entry) -> List<Word> {
   theme = entry.theme else borrowed_theme(entry)
   is_theme_given = entry.theme is not none
-  lexicon.forms(entry.word, entry.kind.part, entry.with_s).map(((spelling, part)) => {
+  lexicon.forms(entry.word, part_of(entry.kind), entry.with_s).map(((spelling, part)) => {
     Word { spelling, part, theme, said: entry.article?.sound, is_theme_given }
   })
 }
