@@ -11,12 +11,16 @@ data Printing { edition: Int, page: Page }
 // One manuscript's printings, oldest first.
 data Work { printings: List<Printing> } where printings.size > 0
 
+// A change to the dictionary sets this back to 0. An older file starts at 0.
+type EditionsSinceDictionaryChanged = Size
+
 pub type Collection {
   pub readonly edition: Int,
   works: List<Work>,
   pub readonly dictionary: Dictionary = Dictionary(),
-  // How many editions he's issued since the dictionary last changed. An older file starts at 0.
-  revisions: Size = 0,
+  // This isn't all of them, but it keeps its saved name. If it were renamed with `as "revisions"`,
+  // the report on a damaged file would no longer say which fields are at fault.
+  revisions: EditionsSinceDictionaryChanged = 0,
 }
   // A file is tested for the first four of these claims.
   // Every page is from an edition that's out, and quotes a line.

@@ -61,6 +61,18 @@ test "a file can't count more revisions than it has had" {
   ) fails _
 }
 
+fn complaint(edition: Int, works: [Work]) -> Text {
+  _ = decode(json.encode(Unchecked { edition, works })) catch json.Error(e) { return "{e}" }
+  panic("it was read")
+}
+
+test "a refusal names the fields as the file has them" {
+  expect complaint(0, []) == `breaks a rule on "edition" and "revisions"`
+  expect complaint(2, []) == `breaks a rule on "edition" and "works"`
+  expect complaint(1, [work_with([(2, true)])]) == `breaks a rule on "edition" and "works"`
+  expect complaint(1, [work_with([(1, true), (1, true)])]) == `breaks a rule on "works"`
+}
+
 fn load_entries(entries: Str) -> List<Text>? {
   saved = `{"edition":1,"works":[],"dictionary":{"entries":[` + entries + "]}}"
   some(decode(saved).dictionary.entries.map(entry => entry.text())) catch _ { none }
