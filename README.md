@@ -2,6 +2,9 @@
 
 Type a line of keyboard nonsense, or have a kitten do it. A devoted editor finds the nearest grammatical poem, and publishes it with footnotes that defend each correction. As the works accumulate he discovers themes and periods, and begins to find what he expects.
 
+## Publishing a poem
+Build the program, and give it a line. This example is for a new collection, so run it where there's no collected-works.json yet. Later poems get higher numbers, and his theories may change how he reads them.
+
     stet build
     echo 'asdfghjkl;' | tmp/main
 
@@ -24,11 +27,10 @@ No. 1. Concerning the Hill
 10 characters: 5 kept, 5 corrected, 0 discarded. Liberties taken: 15.
 ```
 
-Join the quotations that head the footnotes, and you have the line again.
+Join the quotations that head the footnotes, and you have the line again. A footnote counts a run of ten or more of one character, so 300 j's and "kl" are quoted as `‹j×300kl›`. Digits after a × are always a count. If you typed one there, or straight after a counted run, it's written by its number, so twelve j's and a 3 are `‹j×12⟨U+0033⟩›`.
 
-A footnote counts a run of ten or more of one character, so 300 j's and "kl" are quoted as `‹j×300kl›`. Digits after a × are always a count. If you typed one there, or straight after a counted run, it's written by its number, so twelve j's and a 3 are `‹j×12⟨U+0033⟩›`. A page that was published before he counted stays spelled out, until `/revise` changes its verse.
-
-Run `tmp/main` by itself for a session. The works are kept in collected-works.json, or in the file that you name, as in `tmp/main toddler.json`. Every line that isn't blank is a poem, apart from these:
+## A session
+Run `tmp/main` by itself for a session. The works are kept in collected-works.json, or in the file that you name, as in `tmp/main toddler.json`. Every line that isn't blank is a poem, apart from these commands:
 
 | Type | For |
 |-|-|
@@ -43,11 +45,11 @@ Run `tmp/main` by itself for a session. The works are kept in collected-works.js
 | `/forget Miso` | striking out each entry for that word |
 | `/help`, `/quit` | this list, and the way out |
 
-`/revise` never goes back to the verses of an edition that has stood since the dictionary last changed, so if you keep asking, he comes to rest.
+If you keep asking for `/revise`, he comes to rest, since he never goes back to the verses of an edition that has stood since the dictionary last changed.
 
-A collection's file is trusted. Its pages are printed as the file has them, even if someone has put terminal codes there, so only open one from someone you trust. Several sessions may share a file, but each poem is read in the light of all those before it, so a second session may wait until he has finished with the first one's line. At a terminal he says so after two seconds. You can then press Ctrl-C to leave without that line, or Ctrl-Z to suspend him. Once this release has saved a file, an earlier release may refuse it, and then leaves it as it is.
+Several sessions may share a file. Each poem is read in the light of all those before it, so a second session may have to wait until he has finished with the first one's line. At a terminal he says so after two seconds. You can then press Ctrl-C to leave without that line, or Ctrl-Z to suspend him.
 
-To keep a record of a session, run `tmp/main | tee log`. Lines of any length arrive whole, and the keys work as usual. The log has his answers, and what you type is only on the screen. Each row begins at the margin, unless you type ahead and `tee` is more than a hundredth of a second behind him. Your keys may then be shown in front of its row.
+To keep a record of a session, run `tmp/main | tee log`. Lines of any length arrive whole, and the keys work as usual. The log has his answers, and what you type is only on the screen.
 
 ## Teaching him your own words
 Each collection has a dictionary of up to 200 entries, which is kept in its file. Add one with `/teach KIND [a|an] WORD [THEME]`, in either case:
@@ -76,47 +78,55 @@ The nearest poem takes the fewest liberties, among those that his grammar (src/g
 | discard anything else | 8 |
 
 ## Limits
-- A Ctrl-D that's typed in mid-line before he starts is taken for Ctrl-@, and so is part of the line.
+**Poems and words**
+- Some doubtful English passes, such as "I am lone".
+- A held arrow key isn't counted, since it sends several characters, and so it makes a very long page.
 - The blank Braille cell, U+2800, is quoted bare, though it looks like a space.
+- Teaching one of his words as another kind, as in `/teach noun fish`, takes no theme from it.
+- `/teach noun mouse love` allows "mouses", unless you spell `mouse/mice`.
+- An ordinary line takes about a hundredth of a second. A nap of 100,000 characters takes about 35 seconds and 250 MB, or a little over two minutes if the dictionary is full of 20-letter adjectives.
+
+**The collection's file**
+- Output that's appended to the collection's own file spoils it.
+- Its pages are printed as the file has them, even if someone has put terminal codes there, so only open one from someone you trust.
+- Once this release has saved a file, an earlier release may refuse it, and then leaves it as it is.
+
+**The terminal**
+- A Ctrl-D that's typed in mid-line before he starts is taken for Ctrl-@, and so is part of the line.
 - Ctrl-Z ends a session that has no controlling terminal.
+- Under dash, after a stop from outside, `fg` has to end with Ctrl-J.
+- A paste of over 4,095 bytes in the instant after `fg` may be cut.
+- If you type ahead while `tee` is more than a hundredth of a second behind him, your keys may be shown in front of its row.
 
 ## How sure it is
-**Proved, of every page that he adds to the collection,** whether it's new or revised, and with any dictionary:
-- Every character of the line is marked once, as kept, corrected or discarded, and the stretches that the footnotes hold join up to exactly that line. That you can read it back from the printed quotations, counts and all, is only tested.
-- Each letter of the verse is a typed character, kept or corrected, in the order typed. He adds no words but his note that the poet was called away. Outside a word nothing is corrected, and only a space or one of `. , ; : ! ?` is kept.
-- Each word is one of his own, or comes from an entry that's in the collection's dictionary at the time. Which forms an entry gives him is only tested.
-- Each footnote names every correction and every run of discards in the stretch that it quotes. That a change made twice is named twice is only tested.
-- A footnote's quotations, in its heading and its argument, count every run of ten or more of one character, and spell out the rest. A counted run takes at most 36 bytes, however long it is. A key that sends several characters, as an arrow does, makes no run and isn't counted.
-- The tally counts those same marks, so it adds up to the length of the line, and its liberties are the sum of their costs.
-- Those liberties are at most 6 more, and at most a quarter more, than in the reading that he'd find with no theory. If that reading keeps every character, so does the page. The first three poems are published with no theory.
+### Proved
+These hold with any dictionary, for every page that he adds, whether it's new or revised:
+- Each character of the line is marked once, as kept, corrected or discarded. The footnotes hold stretches that join up to exactly that line, name each correction and run of discards, and count each run of ten or more of one character. The tally adds up those marks and their costs.
+- Each word is his own or comes from the dictionary, and each of its letters is a typed character, in the order typed. He adds only his note that the poet was called away.
+- A theory costs at most 6 more liberties, and at most a quarter more, than the reading that he'd find without one. It never corrects a line that he'd have kept whole. The first three poems are first published with no theory.
 
-**Also proved**
-- Neither publishing nor a new edition changes or removes a page of an edition that's out, or adds one to an earlier edition.
-- `/revise` issues an edition just when its verses differ from those of every edition that has stood since the dictionary last changed. Otherwise it changes nothing.
-- Teaching and forgetting change no page of any edition, and publishing and revising don't change the dictionary.
-- `/teach` replaces the entry for the same word and kind in its place, or else adds one at the end, and is refused only if that would make 201. `/forget` removes just the entries for that word, and keeps the order of the rest.
-- At a terminal, Backspace takes back just the UTF-8 character that ends the line, or one byte if there's none.
-- A name may stand just where "the cat" may, and takes no determiner or adjective.
-- In his grammar, "did" is always followed by a plain verb other than "be", and a word such as "mere" by a noun, with at most one adjective between. That each word is filed under the right kind is only tested, and he trusts you on the ones that you teach.
-- Whatever he's looking for, a word in his reading has the theme that you gave to that spelling and kind, and not his. Any other word keeps the one that it's listed with. Which forms are of one kind, and that an entry hands its theme to its forms, is only tested.
-- A theme is a favorite just when it's in two poems, of at least three. Periods begin at least four poems apart.
-- The themes that he picks for a new line are only favorites and the present period's theme. He picks none from the last four periods, apart from the present one until it has six poems. For `/revise` he picks just the top favorite and each poem's own period's theme.
-- Given some themes, he prefers another reading to the one with no theory only if it has more words on them. A name counts as such a word. That the page is made from this choice, with the themes that he picked, is only tested.
-- The rows that he prepares for a new poem, or for `/read`, have that page's verse and tally. A change to the collection is announced only after the call that saves it has succeeded.
+These are proved too:
+- No page of an edition that's out is changed or removed, and none is added to an earlier edition.
+- `/revise` issues an edition just when its verses differ from those of every edition that has stood since the dictionary last changed.
+- `/teach` and `/forget` change no page, and only the entries for their word. A change to the collection is announced only after the call that saves it has succeeded.
+- A theme that you gave to a spelling and kind wins over his, and any other word keeps its own.
+- A theme is a favorite just when it's in two poems, of at least three, and periods begin at least four poems apart.
+- In his grammar, "did" takes a plain verb other than "be", a word such as "mere" needs a noun, and a name stands just where "the cat" may.
+- Backspace takes back just the character that ends the line, or one byte if that isn't UTF-8.
 
-The proofs are about calls that return, so they don't show that every line gets a poem. They trust the code that reads a line and tells a command from a poem, measures the distance between keys, picks the reason for a discard, says which characters can be seen, and finds the reading with no theory. They cover a footnote's text before it's wrapped and printed, and the collection before it's written to its file.
+The proofs cover calls that return, a footnote's text before it's wrapped and printed, and the collection before it's written to its file. They trust the code that reads a line, measures the distance between keys, picks the reason for a discard, says which characters can be seen, files each word under its kind and theme, and finds the reading with no theory. `stet prove --list-claims` prints every claim.
 
-**Checked on every call:** a reading follows his grammar, and a new edition has the same manuscripts as the last. In a file that's read, each page has to quote a line and be from an edition that's out, each poem's pages have to be in order and quote the same line, each edition after the first has to revise a poem, and the one that stood when the dictionary last changed has to be out. Its dictionary has to have at most 200 entries, each well formed, and no two for the same word and kind. A page's text and tally aren't checked again.
+### Checked on every call
+A reading has to follow his grammar, and a new edition has to have the same manuscripts as the last. A file is refused if a page quotes nothing, its editions couldn't have come out in that order, a poem has two manuscripts, or its dictionary couldn't have been taught. A saved page's text and tally aren't checked again.
 
-**Only tested**
-- That every line gets a poem, and that the reading with no theory is the nearest, with ties going to the fewest words and then the most taught ones. It's compared with an exhaustive search on lines of up to 13 characters, and with a quicker model on drawn lines of up to 60 and fixed ones of up to 120. Both models use his keyboard, grammar and vocabulary, which have tests of their own.
-- That an empty dictionary leaves his readings as they were, how the arguments of `/teach` and `/forget` are read, and what those commands and `/words` print.
-- The printed footnotes: that a reader can see each character and rebuild the line from them, counts and all, and that they admit to just the changes that were made, in order.
-- That a page from before he counted is printed as it was published.
-- The verse's capitals, punctuation and footnote numbers, which word each footnote is for, the title, and the list of changes after `/revise`.
-- Which themes a page has, where a period opens, that he does look for a theme or a name when he may, and that he owns up when a theory changes the words.
-- That a line typed at a terminal reaches him whole, what the other editing keys do, and that no key is lost to Ctrl-Z, `kill -TSTP` or `kill -STOP` and then `fg`, even while he's thinking, whether or not the output is the screen. Also what a log gets, the margin under `tee`, and that the terminal is left as he found it. These were tried only on Linux.
-- That you can end or suspend a session while he waits for another, and that he otherwise keeps your keys and answers them in turn.
-- That what's printed is what he prepared, and saving and loading, through crashes, a failing disk, several sessions at once and a file from the first release.
+### Only tested
+- Every line gets a poem, and the reading with no theory is the nearest. That's compared with an exhaustive search on lines of up to 13 characters, and with a quicker model on lines of up to 120.
+- The distances between keys and the reasons for discards are right. Each word and form is filed under the right kind, and an entry gives him the right forms and hands them its theme.
+- The printed footnotes show every character, let you rebuild the line, and admit to just the changes that were made. An old page is printed as it was published.
+- He finds the themes and periods, reads a poem with the ones that he picked, and owns up when they change its words.
+- Commands are told from poems, and titles, verses and answers are laid out as they should be.
+- A line typed at a terminal arrives whole, even if he's stopped and resumed, and you can get out while he waits. That was tried only on Linux.
+- The collection survives crashes, a failing disk and several sessions at once, and old files still open.
 
-An ordinary line takes about a hundredth of a second. A nap of 100,000 characters takes about 35 seconds and 250 MB, or a little over two minutes if the dictionary is full of 20-letter adjectives, which are the slowest to search.
+## Working on it
+`stet prove` proves the claims, and `stet test --scripts` runs the tests. Each module's tests are beside it in src/, those of whole sessions are in src/scenarios/, and the scripts in test/ try the built program. To run one terminal scenario, name it, as in `PROGRAM=tmp/main test/terminal.py editing_keys`. NOTES.md has the rules that this page leaves out.
