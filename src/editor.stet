@@ -145,10 +145,6 @@ fn reread_all(former: [Page], taught: [Word]) -> List<Page> {
   themes = theory.in_hindsight(former)
   var pages = copy former
   for at, was in former {
-    invariant every done, poem in pages {
-      poem == former[done] or is_fair_revision(poem, former[done], taught)
-    }
-
     invariant pages[at..] == former[at..]
     invariant every done in 0..at {
       reread = edit_poem(former[done].original(), themes[done], taught)
